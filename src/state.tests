@@ -1,0 +1,25 @@
+// These tests break each rule in `State.rules` on purpose. The routes never do, so nothing else
+// would notice if a rule were weakened or removed.
+
+fn office() -> State {
+  var state = State {}
+  state.people.insert("pia", Person { name: "Pia", role: :proofreader })
+  state.people.insert("eno", Person { name: "Eno", role: :engraver })
+  state.people.insert("edda", Person { name: "Edda", role: :editor })
+  state
+}
+
+// Returns the name of the rule that `user_id` would break by this edit, or "" if it's allowed.
+fn broken_rule(before: State, user_id: Str, make_edit: fn(edit State)) -> Text {
+  var after = copy before, tx = saved_state.fake_tx(user_id, Moment.epoch())
+  make_edit(edit after)
+  saved_state.run_rules(before, after, edit tx)
+  if tx.broken_rule is some(rule) { "{rule.text()}" } else { "" }
+}
+
+test "a person's role never changes" {
+  rule = "a person's role never changes"
+  promoted = Person { name: "Eno", role: :proofreader }
+  expect broken_rule(office(), "edda", state => state.people.put("eno", promoted)) == rule
+  expect broken_rule(office(), "edda", state => state.people.remove("eno")) == rule
+}

@@ -1,5 +1,5 @@
-import server/scenarios { anonymous, kill, start }
-import ./office { signed_in, with_server }
+import server/scenarios { anonymous, as_user, kill, start }
+import ./office { hire, signed_in, with_server }
 
 with scenarios
 
@@ -13,5 +13,65 @@ test "the admin signs in as an editor, and stays signed in until they log out" {
     expect ada.get("/me").text_at("role") == "editor"
     expect ada.post("/logout", "").status() == 204
     expect ada.get("/me").status() == 401
+  })
+}
+
+test "an invitation works once, and gives the role that the admin chose" {
+  with_server(() => {
+    ada = signed_in("ada")
+    code = office.invite(ada, "eno", "engraver").text_at("code")
+    expect ada.get("/people").text_at("people.1.standing") == "invited"
+    expect office.join("eno", "a guess").status() == 403
+    expect office.join("eno", code).status() == 204
+    expect office.join("thief", code).status() >= 400
+    expect signed_in("eno").get("/me").text_at("role") == "engraver"
+    expect office.invite(ada, "Eno", "engraver").status() == 409
+  })
+}
+
+test "a lost invitation can be replaced, but not with another role" {
+  with_server(() => {
+    ada = signed_in("ada")
+    lost = office.invite(ada, "eno", "engraver").text_at("code")
+    expect office.invite(ada, "eno", "proofreader").status() == 409
+    code = office.invite(ada, "eno", "engraver").text_at("code")
+    expect office.join("eno", lost).status() == 403
+    expect office.join("eno", code).status() == 204
+  })
+}
+
+test "only the admin invites and dismisses" {
+  with_server(() => {
+    ada = signed_in("ada")
+    someone = hire(ada, "bo", each("proofreader", "engraver", "editor"))
+    expect office.invite(someone, "twin", "proofreader").status() == 403
+    expect someone.delete("/people/{ada.get("/me").text_at("id")}").status() == 403
+  })
+}
+
+test "someone who is dismissed can't get back in" {
+  with_server(() => {
+    ada = signed_in("ada")
+    pia = hire(ada, "pia", "proofreader")
+    expect ada.delete("/people/{pia.get("/me").text_at("id")}").status() == 204
+    expect pia.get("/me").status() == 401
+    expect anonymous().post("/login", `{"name":"pia","password":"pia password"}`).status() == 403
+    expect ada.get("/people").text_at("people.1.standing") == "dismissed"
+
+    invited = office.invite(ada, "eno", "engraver")
+    expect ada.delete("/people/{invited.text_at("id")}").status() == 204
+    expect office.join("eno", invited.text_at("code")).status() == 403
+
+    expect ada.delete("/people/{ada.get("/me").text_at("id")}").status() == 403
+    expect ada.delete("/people/nobody").status() == 404
+  })
+}
+
+test "a new password ends the old sessions" {
+  with_server(() => {
+    ada = signed_in("ada")
+    changed = ada.post("/me/password", `{"old_password":"ada password","password":"a better one"}`)
+    expect ada.get("/me").status() == 401
+    expect as_user("ada").with_login(changed).get("/me").status() == 200
   })
 }

@@ -12,6 +12,10 @@ pub State is store.Tables
 
 pub const database = saved_state.Database<State>.new()
 
+pub fn State.person(self, id: Str) -> Person {
+  @people.get(id) else panic("every account has a person")
+}
+
 pub State is saved_state.Stored {
   keeps_members = true
 

@@ -1,0 +1,124 @@
+// A score's bars, and the anchors that hold corrections to them.
+//
+// A bar's number changes whenever bars are inserted or deleted before it, so an anchor doesn't keep
+// numbers. Each bar has an id that never changes and is never used again. An anchor keeps those,
+// and its numbers are worked out when it's shown.
+import server/store
+import ./spans { covers, Span }
+
+pub const max_bars = 10_000
+
+pub type BarNumber = Int where 1 <= it <= max_bars
+pub type BarCount = Int where 1 <= it <= max_bars
+
+// Bar n's id is `ids[n - 1]`.
+pub type Bars { ids: List<Int>, next_id: Int }
+  claim every method {
+    if (old self).is_sound() { @is_sound() }
+  }
+
+pub Bars is store.Row, Equal
+
+pub type Anchor { ids: List<Span> }
+pub Anchor is store.Row, Equal
+
+pub type BarError = no_such_bar | too_many_bars | no_bars_left
+
+// No two bars share an id, and new ids are unused. It isn't a claim of the type, because the store
+// would then compare every pair of bars in each row that it reads.
+pub spec fn Bars.is_sound(self) -> Bool {
+  @ids.all_distinct(id => id) and every id in @ids { id < @next_id }
+}
+
+// Whether the anchor could have been pinned to these bars, now or earlier.
+pub spec fn Bars.knows(self, anchor: Anchor) -> Bool {
+  every span in anchor.ids { span.last < @next_id }
+}
+
+// Whether the anchor points at the bar that has this number now.
+pub spec fn Bars.points_at(self, anchor: Anchor, number: Int) -> Bool {
+  1 <= number <= @ids.size and covers(anchor.ids, @ids[number - 1])
+}
+
+pub fn Bars.new(count: BarCount) -> Bars {
+  claim result.count() == count and result.is_sound()
+
+  Bars { ids: List.filled_by(count, i => i), next_id: count }
+}
+
+pub fn Bars.count(self) -> Size { @ids.size }
+
+pub fn Bars.pin(self, first: BarNumber, last: BarNumber) -> Anchor {
+  claim succeeds == (first <= last <= @count())
+  claim if succeeds and @is_sound() {
+    @knows(result) and every number: Int { @points_at(result, number) == (first <= number <= last) }
+  }
+
+  if not (first <= last <= @count()) { fail BarError.no_such_bar }
+  Anchor { ids: spans.spans_of(@ids[first - 1..last]) }
+}
+
+// Returns the numbers that the anchor's bars have now. There's a gap where bars were inserted among
+// them, and there are none if they've all been deleted.
+pub fn Bars.locate(self, anchor: Anchor) -> List<Span> {
+  claim every number: Int { covers(result, number) == @points_at(anchor, number) }
+
+  pinned = spans.numbers_in(anchor.ids)
+  var numbers = List<Int>()
+  for at, id in @ids {
+    invariant every number: Int {
+      numbers.has(number) == (number <= at and @points_at(anchor, number))
+    }
+
+    if pinned.has(id) { numbers.push(at + 1) }
+  }
+
+  spans.spans_of(numbers)
+}
+
+// Inserts `count` bars, the first of which is numbered `at`.
+pub fn Bars.insert(edit self, at: BarNumber, count: BarCount) {
+  claim succeeds == (at <= old @count() + 1 and old @count() + count <= max_bars)
+  claim if succeeds { @count() == old @count() + count } else { self == old self }
+
+  // Every anchor follows its own bars, and points at none of the new ones.
+  claim every anchor: Anchor {
+    if succeeds and (old self).knows(anchor) {
+      @knows(anchor) and every number: Int {
+        @points_at(anchor, number)
+          == if number < at {
+            (old self).points_at(anchor, number)
+          } else {
+            number >= at + count and (old self).points_at(anchor, number - count)
+          }
+      }
+    }
+  }
+
+  if at > @count() + 1 { fail BarError.no_such_bar }
+  if @count() + count > max_bars { fail BarError.too_many_bars }
+  later = @ids.split_off(at - 1)
+  @ids.append(List.filled_by(count, i => @next_id + i))
+  @ids.append(later)
+  @next_id += count
+}
+
+// Deletes `count` bars, starting with the one that's numbered `at`.
+pub fn Bars.delete(edit self, at: BarNumber, count: BarCount) {
+  claim succeeds == (at + count - 1 <= old @count() and count < old @count())
+  claim if succeeds { @count() == old @count() - count } else { self == old self }
+
+  // Every anchor follows the bars that it has left, and doesn't slide onto their neighbors.
+  claim every anchor: Anchor {
+    if succeeds and (old self).knows(anchor) {
+      @knows(anchor) and every number: Int {
+        @points_at(anchor, number)
+          == (old self).points_at(anchor, if number < at { number } else { number + count })
+      }
+    }
+  }
+
+  if at + count - 1 > @count() { fail BarError.no_such_bar }
+  if count == @count() { fail BarError.no_bars_left }
+  @ids.remove_range(at - 1, at - 1 + count)
+}

@@ -26,3 +26,27 @@ pub fn hire(admin: TestClient, name: Str, role: Str) -> TestClient {
   expect join(name, invite(admin, name, role).text_at("code")).status() == 204
   signed_in(name)
 }
+
+// Ten bars. The two flutes share staff 1, and the piano has staves 2 and 3.
+pub const trio =
+  `{"title":"Trio","bars":10,"staves":["Flutes","Piano, right hand","Piano, left hand"],`
+    + `"parts":[{"name":"Flute 1","staves":[1]},{"name":"Flute 2","staves":[1]},`
+    + `{"name":"Piano","staves":[2,3]}]}`
+
+// One person in each role, and the path of a new copy of `trio`.
+pub data Office { editor: TestClient, proofreader: TestClient, engraver: TestClient, score: Text }
+
+pub fn with_office(scene: fn(Office)) {
+  with_server(() => {
+    editor = signed_in("ada")
+    scene(Office {
+      editor,
+      proofreader: hire(editor, "pia", "proofreader"),
+      engraver: hire(editor, "eno", "engraver"),
+      score: "/scores/{editor.post("/scores", trio).text_at("id")}",
+    })
+  })
+}
+
+// A refusal's status and code, as in "409 stale".
+pub fn refusal(reply: Reply) -> Text { "{reply.status()} {reply.text_at("error")}" }

@@ -1,6 +1,8 @@
 // These tests break each rule in `State.rules` on purpose. The routes never do, so nothing else
 // would notice if a rule were weakened or removed.
 
+import ./score { Part }
+
 fn office() -> State {
   var state = State {}
   state.people.insert("pia", Person { name: "Pia", role: :proofreader })
@@ -22,4 +24,19 @@ test "a person's role never changes" {
   promoted = Person { name: "Eno", role: :proofreader }
   expect broken_rule(office(), "edda", state => state.people.put("eno", promoted)) == rule
   expect broken_rule(office(), "edda", state => state.people.remove("eno")) == rule
+}
+
+// A flute on staff 1, and a cello on staff 2.
+fn duet() -> Score {
+  Score(
+    "Duet",
+    ["Flute", "Cello"],
+    [Part { name: "Flute", staves: [1] }, Part { name: "Cello", staves: [2] }],
+  )
+}
+
+test "only an editor creates a score" {
+  score = duet()
+  expect broken_rule(office(), each("pia", "eno", ""), state => state.scores.insert("s", score))
+    == "only an editor creates a score"
 }

@@ -1,0 +1,42 @@
+// A score's outline: its staves, and the parts that they make up.
+import error
+import unicode
+
+pub const max_staves = 200
+pub const max_parts = 200
+
+pub type Name = Text
+  where not unicode.trim(it).is_empty() and it.char_count() <= 200, "must be 1 to 200 characters"
+
+// Staves and parts are numbered from 1, in the order that the editor listed them.
+pub type StaffNumber = Int where 1 <= it <= max_staves
+
+// Parts may share a staff, as two flutes often do.
+pub data Part { name: Name, staves: List<StaffNumber> }
+
+pub data Score { title: Name, staves: List<Name>, parts: List<Part> }
+
+pub fn Score.new(title: Name, staves: [Name], parts: [Part]) -> Score {
+  // No staff could go to print without someone having agreed it.
+  claim if succeeds {
+    every staff in 1..staves.size + 1 { result.parts.any(part => part.staves.has(staff)) }
+  }
+
+  for part in parts {
+    error.check(not part.staves.is_empty(), "a part needs a staff", code: "bad_parts")
+    if part.staves.first_where(staff => staff > staves.size) is some(staff) {
+      fail error.bad_request("there is no staff {staff}", code: "bad_parts")
+    }
+
+    has_repeat = Set.of(part.staves).size < part.staves.size
+    error.check(not has_repeat, "a part lists a staff twice", code: "bad_parts")
+  }
+
+  for staff in 1..staves.size + 1 {
+    if not parts.any(part => part.staves.has(staff)) {
+      fail error.bad_request("staff {staff} is in no part", code: "bad_parts")
+    }
+  }
+
+  Score { title, staves: copy staves, parts: copy parts }
+}

@@ -1,6 +1,7 @@
 // A score's outline: its staves, and the parts that they make up.
 import error
 import unicode
+import ./history { Revision }
 
 pub const max_staves = 200
 pub const max_parts = 200
@@ -14,12 +15,14 @@ pub type StaffNumber = Int where 1 <= it <= max_staves
 // Parts may share a staff, as two flutes often do.
 pub data Part { name: Name, staves: List<StaffNumber> }
 
-pub data Score { title: Name, staves: List<Name>, parts: List<Part> }
+pub fn Part.has_staff(self, staff: Int) -> Bool { @staves.any(own => own == staff) }
+
+pub data Score { title: Name, staves: List<Name>, parts: List<Part>, revision: Revision = 1 }
 
 pub fn Score.new(title: Name, staves: [Name], parts: [Part]) -> Score {
   // No staff could go to print without someone having agreed it.
   claim if succeeds {
-    every staff in 1..staves.size + 1 { result.parts.any(part => part.staves.has(staff)) }
+    every staff in 1..staves.size + 1 { result.parts.any(part => part.has_staff(staff)) }
   }
 
   for part in parts {
@@ -33,7 +36,7 @@ pub fn Score.new(title: Name, staves: [Name], parts: [Part]) -> Score {
   }
 
   for staff in 1..staves.size + 1 {
-    if not parts.any(part => part.staves.has(staff)) {
+    if not parts.any(part => part.has_staff(staff)) {
       fail error.bad_request("staff {staff} is in no part", code: "bad_parts")
     }
   }

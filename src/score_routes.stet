@@ -3,14 +3,15 @@ import json { Json }
 import server/http { Created, Reply, Request, Response, SignedIn }
 import server/verbs { Verbs }
 import ./access
-import ./bars { BarCount, Bars }
+import ./bars { BarCount }
 import ./score { max_parts, max_staves, Name, Part, Score, StaffNumber }
 import ./state { database }
-import ./views { Page, PageSize, ScoreView }
+import ./views { EventView, Page, PageSize, ScoreView }
 
 pub fn add_routes(edit router: http.Router<Text>) {
   router.read("GET /scores", list)
   router.read("GET /scores/:id", show)
+  router.read("GET /scores/:id/history", show_history)
 
   // The largest outline is more than the usual body.
   router.with(http.Options { max_body: 2_000_000 }, group => group.write("POST /scores", create))
@@ -26,8 +27,7 @@ fn create(caller: SignedIn<Text>, request: Request, new: NewScore) -> Response {
     access.permit(state, tx, :create_score)
     parts = new.parts.map(part => Part { name: part.name, staves: part.staves })
     id = tx.new_id()
-    state.scores.insert(id, Score(new.title, new.staves, parts))
-    state.bars.insert(id, Bars(new.bars))
+    state.add_score(tx, id, Score(new.title, new.staves, parts), new.bars)
     Created(views.score_view(state, id)).respond()
   })
 }
@@ -43,6 +43,17 @@ fn list(_: SignedIn<Text>, request: Request, wanted: Wanted) -> Page<Summary> {
   database.read(request, state => {
     page = state.scores.all()
       .page(wanted.from, wanted.limit, (id, score) => Summary { id, title: score.title })
+    Page { items: page.items, next: page.next }
+  })
+}
+
+fn show_history(_: SignedIn<Text>, request: Request, id: Str, wanted: Wanted) -> Page<EventView> {
+  database.read(request, state => {
+    _ = state.score(id)
+    page = state.history.all().under(id).page(wanted.from, wanted.limit, ((_, revision), event) => {
+      views.event_view(state, revision, event)
+    })
+
     Page { items: page.items, next: page.next }
   })
 }

@@ -2,7 +2,8 @@
 import error
 import server/saved_state { Tx }
 import server/store
-import ./bars { Bars }
+import ./bars { BarCount, Bars }
+import ./history { Creation, Event }
 import ./people { Person, Role }
 import ./score { Score }
 
@@ -14,6 +15,9 @@ pub type State {
 
   // By score id. They're apart from the score because they're large, and change less often.
   pub bars: store.Table<Text, Bars> = store.Table(),
+
+  // By score id and revision.
+  pub history: store.Table<(Text, Int), Event> = store.Table(),
 }
 
 pub State is store.Tables
@@ -35,6 +39,22 @@ pub fn State.bars_of(self, score_id: Str) -> Bars {
   @bars.get(score_id) else panic("every score has bars")
 }
 
+pub fn State.add_score(edit self, tx: Tx, id: Str, take score: Score, bars: BarCount) {
+  event = Event { by: tx.user_id, at: tx.now, change: :created(Creation { bars }) }
+  @history.insert((id, score.revision), event)
+  @bars.insert(id, Bars(bars))
+  @scores.insert(id, score)
+}
+
+// Whether a change gave this score its next revision, and a new event for that.
+fn is_recorded(before: State, after: State, id: Str, author: Str) -> Bool {
+  score = after.scores.get(id) else return false
+  key = (id, score.revision)
+  score.revision - 1 == (before.scores.get(id)?.revision else 0)
+    and not before.history.has(key)
+    and after.history.get(key)?.by == author
+}
+
 pub State is saved_state.Stored {
   keeps_members = true
 
@@ -42,7 +62,7 @@ pub State is saved_state.Stored {
   // also has the prover show that no route can break its rule.
   fn rules(before: State, after: State, edit tx: Tx) {
     // A new table won't compile until it's listed here.
-    State { people, scores, bars: _ } = after
+    State { people, scores, bars, history } = after
     role = before.role_of(tx.user_id)
 
     roles_stay = people.all_old_rows(before.people, _ => false)
@@ -53,5 +73,17 @@ pub State is saved_state.Stored {
       scores.all_changes(before.scores, (_, was, _) => was is not none or role == :editor)
     kept_editors_create = tx.keeps_rule("only an editor creates a score", editors_create)
     proved require kept_editors_create
+
+    history_stays = history.all_old_rows(before.history, _ => false)
+    kept_history_stays = tx.keeps_rule("history is never rewritten", history_stays)
+    proved require kept_history_stays
+
+    all_recorded = scores.all_changes(
+      before.scores,
+      (id, _, _) => is_recorded(before, after, id, tx.user_id),
+    ) and bars.all_changes(before.bars, (id, _, _) => is_recorded(before, after, id, tx.user_id))
+    kept_all_recorded =
+      tx.keeps_rule("each change is in its score's history, under its author's name", all_recorded)
+    proved require kept_all_recorded
   }
 }

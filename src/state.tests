@@ -40,3 +40,27 @@ test "only an editor creates a score" {
   expect broken_rule(office(), each("pia", "eno", ""), state => state.scores.insert("s", score))
     == "only an editor creates a score"
 }
+
+fn by(user_id: Str) -> Tx { saved_state.fake_tx(user_id, Moment.epoch()) }
+
+// The office, with `duet` as score "s".
+fn with_duet() -> State {
+  var state = office()
+  state.add_score(by("edda"), "s", duet(), 8)
+  state
+}
+
+test "history is never rewritten" {
+  expect broken_rule(with_duet(), "edda", state => state.history.remove(("s", 1)))
+    == "history is never rewritten"
+}
+
+test "each change is in its score's history, under its author's name" {
+  rule = "each change is in its score's history, under its author's name"
+  score = duet()
+  expect broken_rule(office(), "edda", state => state.add_score(by("edda"), "s", score, 8)) == ""
+  expect broken_rule(office(), "edda", state => state.add_score(by("pia"), "s", score, 8)) == rule
+  expect broken_rule(office(), "edda", state => state.scores.insert("s", score)) == rule
+  expect broken_rule(with_duet(), "edda", state => state.scores.remove("s")) == rule
+  expect broken_rule(with_duet(), "eno", state => state.bars.put("s", Bars(9))) == rule
+}

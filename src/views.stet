@@ -1,6 +1,7 @@
 // What clients are sent. These have their own types, so that what's stored can change without
 // changing the API.
 import json { Json }
+import ./history { Change, Event }
 import ./state { State }
 
 data StaffView { number: Int, name: Text }
@@ -9,6 +10,7 @@ data PartView { number: Int, name: Text, staves: List<Int> }
 pub data ScoreView {
   id: Text,
   title: Text,
+  revision: Int,
   bars: Int,
   staves: List<StaffView>,
   parts: List<PartView>,
@@ -28,7 +30,20 @@ pub fn score_view(state: State, id: Str) -> ScoreView {
     })
   }
 
-  ScoreView { id, title: score.title, bars: state.bars_of(id).count(), staves, parts }
+  ScoreView {
+    id,
+    title: score.title,
+    revision: score.revision,
+    bars: state.bars_of(id).count(),
+    staves,
+    parts,
+  }
+}
+
+pub data EventView is Json { revision: Int, by: Text, at: Moment, change: Change }
+
+pub fn event_view(state: State, revision: Int, event: Event) -> EventView {
+  EventView { revision, by: state.person(event.by).name, at: event.at, change: event.change }
 }
 
 pub type PageSize = Int where 1 <= it <= 200

@@ -1,0 +1,15 @@
+// What a score's history holds. Each change to a score makes one revision and one event.
+import json { Json }
+
+pub type Revision = Int where it >= 1
+
+// Who did something and when, and the revision that it made.
+pub data Stamp { revision: Revision, by: Text, at: Moment }
+
+pub data Creation { bars: Int }
+
+pub type Change = created(Creation)
+
+pub Change is Json { tag = :member("type") }
+
+pub data Event { by: Text, at: Moment, change: Change }

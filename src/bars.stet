@@ -3,6 +3,7 @@
 // A bar's number changes whenever bars are inserted or deleted before it, so an anchor doesn't keep
 // numbers. Each bar has an id that never changes and is never used again. An anchor keeps those,
 // and its numbers are worked out when it's shown.
+import error
 import server/store
 import ./spans { covers, Span }
 
@@ -21,8 +22,6 @@ pub Bars is store.Row, Equal
 
 pub type Anchor { ids: List<Span> }
 pub Anchor is store.Row, Equal
-
-pub type BarError = no_such_bar | too_many_bars | no_bars_left
 
 // No two bars share an id, and new ids are unused. It isn't a claim of the type, because the store
 // would then compare every pair of bars in each row that it reads.
@@ -48,13 +47,17 @@ pub fn Bars.new(count: BarCount) -> Bars {
 
 pub fn Bars.count(self) -> Size { @ids.size }
 
+fn Bars.no_such_bars(self) -> error.Error {
+  error.bad_request("the score's bars run from 1 to {@count()}", code: "no_such_bars")
+}
+
 pub fn Bars.pin(self, first: BarNumber, last: BarNumber) -> Anchor {
   claim succeeds == (first <= last <= @count())
   claim if succeeds and @is_sound() {
     @knows(result) and every number: Int { @points_at(result, number) == (first <= number <= last) }
   }
 
-  if not (first <= last <= @count()) { fail BarError.no_such_bar }
+  if not (first <= last <= @count()) { fail @no_such_bars() }
   Anchor { ids: spans.spans_of(@ids[first - 1..last]) }
 }
 
@@ -95,8 +98,11 @@ pub fn Bars.insert(edit self, at: BarNumber, count: BarCount) {
     }
   }
 
-  if at > @count() + 1 { fail BarError.no_such_bar }
-  if @count() + count > max_bars { fail BarError.too_many_bars }
+  if at > @count() + 1 { fail @no_such_bars() }
+  if @count() + count > max_bars {
+    fail error.conflict("a score has at most {max_bars} bars", code: "too_many_bars")
+  }
+
   later = @ids.split_off(at - 1)
   @ids.append(List.filled_by(count, i => @next_id + i))
   @ids.append(later)
@@ -118,7 +124,10 @@ pub fn Bars.delete(edit self, at: BarNumber, count: BarCount) {
     }
   }
 
-  if at + count - 1 > @count() { fail BarError.no_such_bar }
-  if count == @count() { fail BarError.no_bars_left }
+  if at + count - 1 > @count() { fail @no_such_bars() }
+  if count == @count() {
+    fail error.conflict("a score needs at least one bar", code: "no_bars_left")
+  }
+
   @ids.remove_range(at - 1, at - 1 + count)
 }

@@ -2,11 +2,11 @@ fn Bars.shown(self, anchor: Anchor) -> Text {
   @locate(anchor).map(span => "{span.first}-{span.last}").join(" ")
 }
 
-// Where bars 4 to 6 of ten are after an edit.
-fn moved(make_edit: fn(edit Bars) fails BarError) -> Text {
+// Where bars 4 to 6 of ten are after an edit, or the code that the edit is refused with.
+fn moved(make_edit: fn(edit Bars) fails error.Error) -> Text {
   var bars = Bars(10)
   anchor = bars.pin(4, 6)
-  make_edit(edit bars)
+  make_edit(edit bars) catch e { return e.client_code() }
   bars.shown(anchor)
 }
 
@@ -16,19 +16,19 @@ expect moved(bars => bars.insert(5, 2)) == "4-4 7-8"
 expect moved(bars => bars.insert(6, 2)) == "4-5 8-8"
 expect moved(bars => bars.insert(7, 2)) == "4-6"
 expect moved(bars => bars.insert(11, 2)) == "4-6"
-expect moved(bars => bars.insert(12, 2)) fails :no_such_bar
-expect moved(bars => bars.insert(1, max_bars - 9)) fails :too_many_bars
+expect moved(bars => bars.insert(12, 2)) == "no_such_bars"
+expect moved(bars => bars.insert(1, max_bars - 9)) == "too_many_bars"
 
 expect moved(bars => bars.delete(1, 3)) == "1-3"
 expect moved(bars => bars.delete(3, 2)) == "3-4"
 expect moved(bars => bars.delete(5, 1)) == "4-5"
 expect moved(bars => bars.delete(7, 4)) == "4-6"
 expect moved(bars => bars.delete(4, 3)) == ""
-expect moved(bars => bars.delete(7, 5)) fails :no_such_bar
-expect moved(bars => bars.delete(1, 10)) fails :no_bars_left
+expect moved(bars => bars.delete(7, 5)) == "no_such_bars"
+expect moved(bars => bars.delete(1, 10)) == "no_bars_left"
 
-expect Bars(10).pin(10, 11) fails :no_such_bar
-expect Bars(10).pin(5, 4) fails :no_such_bar
+expect Bars(10).pin(10, 11) fails error.Error { status: 400, .. }
+expect Bars(10).pin(5, 4) fails error.Error { status: 400, .. }
 
 test "new bars don't take over the anchors of the ones that they replace" {
   var bars = Bars(10)

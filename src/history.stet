@@ -1,5 +1,6 @@
 // What a score's history holds. Each change to a score makes one revision and one event.
 import json { Json }
+import ./spans { Span }
 
 pub type Revision = Int where it >= 1
 
@@ -7,8 +8,10 @@ pub type Revision = Int where it >= 1
 pub data Stamp { revision: Revision, by: Text, at: Moment }
 
 pub data Creation { bars: Int }
+pub data Raising { correction: Text, staff: Int, bars: Span }
 
-pub type Change = created(Creation)
+// Bars have the numbers that they had at the time.
+pub type Change = created(Creation) | raised(Raising)
 
 pub Change is Json { tag = :member("type") }
 

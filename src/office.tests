@@ -50,3 +50,18 @@ pub fn with_office(scene: fn(Office)) {
 
 // A refusal's status and code, as in "409 stale".
 pub fn refusal(reply: Reply) -> Text { "{reply.status()} {reply.text_at("error")}" }
+
+pub fn finding(staff: Int, first_bar: Int, last_bar: Int) -> Text {
+  json.object()
+    .put("staff", staff)
+    .put("first_bar", first_bar)
+    .put("last_bar", last_bar)
+    .put("text", "F should be F sharp")
+    .finish()
+}
+
+// Has the proofreader raise a correction, and returns its path.
+pub fn Office.raise(self, staff: Int, first_bar: Int, last_bar: Int) -> Text {
+  reply = @proofreader.post("{@score}/corrections", finding(staff, first_bar, last_bar))
+  "{@score}/corrections/{reply.text_at("id")}"
+}

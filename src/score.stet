@@ -11,6 +11,7 @@ pub type Name = Text
 
 // Staves and parts are numbered from 1, in the order that the editor listed them.
 pub type StaffNumber = Int where 1 <= it <= max_staves
+pub type PartNumber = Int where 1 <= it <= max_parts
 
 // Parts may share a staff, as two flutes often do.
 pub data Part { name: Name, staves: List<StaffNumber> }
@@ -42,4 +43,18 @@ pub fn Score.new(title: Name, staves: [Name], parts: [Part]) -> Score {
   }
 
   Score { title, staves: copy staves, parts: copy parts }
+}
+
+pub fn Score.part(self, number: PartNumber) -> Part {
+  @parts.get(number - 1) else fail error.not_found("there is no part {number}")
+}
+
+pub fn Score.check_staff(self, staff: StaffNumber) {
+  error.check(staff <= @staves.size, "there is no staff {staff}", code: "no_such_staff")
+}
+
+// Makes the next revision, for a change to a correction on this staff.
+pub fn Score.touch_staff(edit self, staff: StaffNumber) {
+  @check_staff(staff)
+  @revision += 1
 }

@@ -5,6 +5,8 @@ import json { Json }
 pub data Span { first: Int, last: Int }
 pub Span is Json
 
+pub fn Span.size(self) -> Int { @last - @first + 1 }
+
 pub spec fn covers(spans: [Span], number: Int) -> Bool {
   any span in spans { span.first <= number <= span.last }
 }

@@ -3,7 +3,8 @@ import error
 import server/saved_state { Tx }
 import server/store
 import ./bars { BarCount, Bars }
-import ./history { Creation, Event }
+import ./correction { Correction }
+import ./history { Change, Creation, Event }
 import ./people { Person, Role }
 import ./score { Score }
 
@@ -15,6 +16,9 @@ pub type State {
 
   // By score id. They're apart from the score because they're large, and change less often.
   pub bars: store.Table<Text, Bars> = store.Table(),
+
+  // By score id and correction id.
+  pub corrections: store.Table<(Text, Text), Correction> = store.Table(),
 
   // By score id and revision.
   pub history: store.Table<(Text, Int), Event> = store.Table(),
@@ -39,11 +43,21 @@ pub fn State.bars_of(self, score_id: Str) -> Bars {
   @bars.get(score_id) else panic("every score has bars")
 }
 
+pub fn State.correction(self, score_id: Str, id: Str) -> Correction {
+  @corrections.get((score_id, id)) else fail error.not_found("there is no such correction")
+}
+
 pub fn State.add_score(edit self, tx: Tx, id: Str, take score: Score, bars: BarCount) {
   event = Event { by: tx.user_id, at: tx.now, change: :created(Creation { bars }) }
   @history.insert((id, score.revision), event)
   @bars.insert(id, Bars(bars))
   @scores.insert(id, score)
+}
+
+// Saves a score's next revision, along with the event that explains it.
+pub fn State.record(edit self, tx: Tx, id: Str, take score: Score, take change: Change) {
+  @history.insert((id, score.revision), Event { by: tx.user_id, at: tx.now, change })
+  @scores.put(id, score)
 }
 
 // Whether a change gave this score its next revision, and a new event for that.
@@ -62,7 +76,7 @@ pub State is saved_state.Stored {
   // also has the prover show that no route can break its rule.
   fn rules(before: State, after: State, edit tx: Tx) {
     // A new table won't compile until it's listed here.
-    State { people, scores, bars, history } = after
+    State { people, scores, bars, corrections, history } = after
     role = before.role_of(tx.user_id)
 
     roles_stay = people.all_old_rows(before.people, _ => false)
@@ -81,9 +95,33 @@ pub State is saved_state.Stored {
     all_recorded = scores.all_changes(
       before.scores,
       (id, _, _) => is_recorded(before, after, id, tx.user_id),
-    ) and bars.all_changes(before.bars, (id, _, _) => is_recorded(before, after, id, tx.user_id))
+    )
+      and bars.all_changes(before.bars, (id, _, _) => is_recorded(before, after, id, tx.user_id))
+      and corrections.all_changes(
+        before.corrections,
+        ((id, _), _, _) => is_recorded(before, after, id, tx.user_id),
+      )
     kept_all_recorded =
       tx.keeps_rule("each change is in its score's history, under its author's name", all_recorded)
     proved require kept_all_recorded
+
+    findings_stay = corrections.all_changes(
+      before.corrections,
+      (_, was, now) => was is none or was?.finding == now?.finding,
+    )
+    kept_findings_stay =
+      tx.keeps_rule("a correction is never removed, moved or reworded", findings_stay)
+    proved require kept_findings_stay
+
+    steps_follow_roles = corrections.all_changes(
+      before.corrections,
+      (_, was, now) => match (was?.status, now?.status) {
+        (none, some(:open)) => role == :proofreader
+        (old_status, new_status) => old_status == new_status
+      },
+    )
+    kept_steps_follow_roles =
+      tx.keeps_rule("each step of a correction is taken by its own role", steps_follow_roles)
+    proved require kept_steps_follow_roles
   }
 }

@@ -1,7 +1,10 @@
 // These tests break each rule in `State.rules` on purpose. The routes never do, so nothing else
 // would notice if a rule were weakened or removed.
 
+import ./correction { Finding, Status }
+import ./history { Stamp }
 import ./score { Part }
+import ./spans { Span }
 
 fn office() -> State {
   var state = State {}
@@ -63,4 +66,49 @@ test "each change is in its score's history, under its author's name" {
   expect broken_rule(office(), "edda", state => state.scores.insert("s", score)) == rule
   expect broken_rule(with_duet(), "edda", state => state.scores.remove("s")) == rule
   expect broken_rule(with_duet(), "eno", state => state.bars.put("s", Bars(9))) == rule
+}
+
+// Saves score "s" as the next revision, once `make_edit` has had its way with it.
+fn revise(edit state: State, user_id: Str, make_edit: fn(edit Score)) {
+  var score = state.scores.get("s") else panic("no score")
+  score.revision += 1
+  make_edit(edit score)
+  state.record(by(user_id), "s", score, :created(Creation { bars: 8 }))
+}
+
+// A correction to the flute's staff.
+fn slip(status: Status, bar: Int = 1) -> Correction {
+  finding = Finding {
+    staff: 1,
+    anchor: Bars(8).pin(bar, bar) catch _ { panic("no such bar") },
+    text: "Add a slur",
+    raised: Stamp { revision: 2, by: "pia", at: Moment.epoch() },
+    original_bars: Span { first: 1, last: 1 },
+  }
+
+  Correction { finding, status }
+}
+
+// The rule that `user_id` would break by replacing one correction with another.
+fn rule_against(user_id: Str, was: Correction?, now: Correction?) -> Text {
+  var before = with_duet()
+  if was is some(correction) { before.corrections.insert(("s", "c"), correction) }
+  broken_rule(before, user_id, state => {
+    state.corrections.remove(("s", "c"))
+    if now is some(correction) { state.corrections.insert(("s", "c"), correction) }
+    revise(edit state, user_id, _ => {})
+  })
+}
+
+test "a correction is never removed, moved or reworded" {
+  rule = "a correction is never removed, moved or reworded"
+  expect rule_against("pia", slip(:open), none) == rule
+  expect rule_against("pia", slip(:open), slip(:open, bar: 2)) == rule
+}
+
+test "each step of a correction is taken by its own role" {
+  rule = "each step of a correction is taken by its own role"
+  expect rule_against("pia", none, slip(:open)) == ""
+  expect rule_against(each("eno", "edda"), none, slip(:open)) == rule
+  expect rule_against("pia", none, slip(:closed)) == rule
 }

@@ -1,8 +1,18 @@
 // What clients are sent. These have their own types, so that what's stored can change without
 // changing the API.
 import json { Json }
-import ./history { Change, Event }
+import ./bars { Bars }
+import ./correction { Correction, Status }
+import ./history { Change, Event, Stamp }
+import ./score { Score }
+import ./spans { covers, Span }
 import ./state { State }
+
+data StampView { revision: Int, by: Text, at: Moment }
+
+fn stamp_view(state: State, stamp: Stamp) -> StampView {
+  StampView { revision: stamp.revision, by: state.person(stamp.by).name, at: stamp.at }
+}
 
 data StaffView { number: Int, name: Text }
 data PartView { number: Int, name: Text, staves: List<Int> }
@@ -37,6 +47,49 @@ pub fn score_view(state: State, id: Str) -> ScoreView {
     bars: state.bars_of(id).count(),
     staves,
     parts,
+  }
+}
+
+pub data CorrectionView is Json {
+  id: Text,
+  revision: Int,  // the score's, which is the one that `bars` is numbered by
+  status: Status,
+  staff: Int,
+  bars: List<Span>,
+  deleted_bars: Int,
+  text: Text,
+  raised: StampView,
+  original_bars: Span,
+}
+
+pub fn find_correction(state: State, score_id: Str, id: Str) -> CorrectionView {
+  correction = state.correction(score_id, id)
+  correction_view(state, state.score(score_id), state.bars_of(score_id), id, correction)
+}
+
+pub fn correction_view(
+  state: State,
+  score: Score,
+  bars: Bars,
+  id: Str,
+  correction: Correction,
+) -> CorrectionView {
+  claim every number: Int {
+    covers(result.bars, number) == bars.points_at(correction.finding.anchor, number)
+  }
+
+  finding = correction.finding
+  place = bars.locate(finding.anchor)
+  CorrectionView {
+    id,
+    revision: score.revision,
+    status: correction.status,
+    staff: finding.staff,
+    deleted_bars: finding.original_bars.size() - place.sum(span => span.size()),
+    bars: place,
+    text: finding.text,
+    raised: stamp_view(state, finding.raised),
+    original_bars: finding.original_bars,
   }
 }
 

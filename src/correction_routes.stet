@@ -1,0 +1,87 @@
+// Raising corrections, and looking them up.
+import json { Json }
+import server/http { Created, Reply, Request, Response, SignedIn }
+import server/saved_state { Tx }
+import server/verbs { Verbs }
+import ./access
+import ./bars { BarNumber }
+import ./correction { Correction, Finding, Remark, Status }
+import ./history { Raising, Stamp }
+import ./score { PartNumber, StaffNumber }
+import ./spans { Span }
+import ./state { database, State }
+import ./views { CorrectionView, Page, PageSize }
+
+pub fn add_routes(edit router: http.Router<Text>) {
+  router.read("GET /scores/:id/corrections", list)
+  router.write("POST /scores/:id/corrections", create)
+  router.read("GET /scores/:id/corrections/:correction_id", show)
+}
+
+data NewCorrection is Json {
+  staff: StaffNumber,
+  first_bar: BarNumber,
+  last_bar: BarNumber,
+  text: Remark,
+}
+
+fn create(caller: SignedIn<Text>, request: Request, id: Str, new: NewCorrection) -> Response {
+  database.write(request, caller, (state, tx) => {
+    access.permit(state, tx, :raise)
+    correction_id = tx.new_id()
+    raise(edit state, tx, id, correction_id, new)
+    Created(views.find_correction(state, id, correction_id)).respond()
+  })
+}
+
+fn raise(edit state: State, tx: Tx, id: Str, correction_id: Str, new: NewCorrection) {
+  var score = state.score(id)
+  score.touch_staff(new.staff)
+  bars = Span { first: new.first_bar, last: new.last_bar }
+  finding = Finding {
+    staff: new.staff,
+    anchor: state.bars_of(id).pin(new.first_bar, new.last_bar),
+    text: new.text,
+    raised: Stamp { revision: score.revision, by: tx.user_id, at: tx.now },
+    original_bars: bars,
+  }
+
+  state.corrections.insert((id, correction_id), Correction { finding })
+  state.record(tx, id, score, :raised(Raising {
+    correction: correction_id,
+    staff: new.staff,
+    bars,
+  }))
+}
+
+fn show(_: SignedIn<Text>, request: Request, id: Str, correction_id: Str) -> CorrectionView {
+  database.read(request, state => views.find_correction(state, id, correction_id))
+}
+
+data Wanted is http.Query {
+  part: PartNumber? = none,
+  staff: StaffNumber? = none,
+  status: List<Status> = [],
+  from: Text = "",
+  limit: PageSize = 50,
+}
+
+fn list(_: SignedIn<Text>, request: Request, id: Str, wanted: Wanted) -> Page<CorrectionView> {
+  database.read(request, state => {
+    score = state.score(id)
+    bars = state.bars_of(id)
+    part = if wanted.part is some(number) { some(score.part(number)) } else { none }
+    if wanted.staff is some(staff) { score.check_staff(staff) }
+    page = state.corrections.all()
+      .under(id)
+      .page(wanted.from, wanted.limit, ((_, correction_id), correction) => {
+        staff = correction.finding.staff
+        if part is some(chosen) and not chosen.has_staff(staff) { return none }
+        if wanted.staff is some(chosen) and chosen != staff { return none }
+        if not wanted.status.is_empty() and not wanted.status.has(correction.status) { return none }
+        views.correction_view(state, score, bars, correction_id, correction)
+      })
+
+    Page { items: page.items, next: page.next }
+  })
+}

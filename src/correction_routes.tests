@@ -1,0 +1,49 @@
+import server/scenarios
+import ./office { finding, refusal, trio, with_office }
+
+with scenarios
+
+test "a proofreader pins a correction to a staff and a range of bars" {
+  with_office(o => {
+    shown = o.engraver.get(o.raise(2, 4, 6))
+    expect shown.text_at("status") == "open" and shown.int_at("staff") == 2
+    expect shown.json_at("bars") == `[{"first":4,"last":6}]` and shown.int_at("deleted_bars") == 0
+    expect shown.text_at("text") == "F should be F sharp" and shown.text_at("raised.by") == "pia"
+    expect o.editor.get("{o.score}/history").text_at("items.1.change.correction")
+      == shown.text_at("id")
+  })
+}
+
+test "a correction needs a proofreader, and a place that's in the score" {
+  with_office(o => {
+    path = "{o.score}/corrections"
+    expect refusal(o.engraver.post(path, finding(1, 1, 1))) == "403 wrong_role"
+    expect refusal(o.editor.post(path, finding(1, 1, 1))) == "403 wrong_role"
+    expect refusal(o.proofreader.post(path, finding(4, 1, 1))) == "400 no_such_staff"
+    expect refusal(o.proofreader.post(path, finding(1, 10, 11))) == "400 no_such_bars"
+    expect refusal(o.proofreader.post(path, finding(1, 5, 4))) == "400 no_such_bars"
+    expect o.proofreader.post(path, finding(1, 0, 4)).status() == 400
+    expect o.proofreader.post("/scores/other/corrections", finding(1, 1, 1)).status() == 404
+    expect o.editor.get(o.score).int_at("revision") == 1
+  })
+}
+
+test "corrections are listed by score, part and staff" {
+  with_office(o => {
+    for staff in [1, 2, 3, 3] { _ = o.raise(staff, 1, 1) }
+    for (query, count) in [
+      ("", 4),
+      ("part=2", 1),
+      ("part=3", 3),
+      ("staff=3", 2),
+      ("part=1&staff=3", 0),
+    ] {
+      expect o.editor.get("{o.score}/corrections?{query}").int_at("items.size") == count
+    }
+
+    expect o.editor.get("{o.score}/corrections?part=4").status() == 404
+    other = "/scores/{o.editor.post("/scores", trio).text_at("id")}"
+    expect o.editor.get("{other}/corrections").int_at("items.size") == 0
+    expect o.editor.get(o.raise(1, 1, 1).replace(o.score, other)).status() == 404
+  })
+}

@@ -8,6 +8,7 @@ import ./state { State }
 pub table Action | role: Role {
   create_score   | :editor
   raise          | :proofreader
+  edit_bars      | :engraver
 }
 
 // Fails with 403 unless the person whom this change is for may do this.

@@ -6,7 +6,7 @@ import server/verbs { Verbs }
 import ./access
 import ./bars { BarNumber }
 import ./correction { Correction, Finding, Remark, Status }
-import ./history { Raising, Stamp }
+import ./history { Raising, Revision, Stamp }
 import ./score { PartNumber, StaffNumber }
 import ./spans { Span }
 import ./state { database, State }
@@ -19,6 +19,7 @@ pub fn add_routes(edit router: http.Router<Text>) {
 }
 
 data NewCorrection is Json {
+  revision: Revision,
   staff: StaffNumber,
   first_bar: BarNumber,
   last_bar: BarNumber,
@@ -35,22 +36,39 @@ fn create(caller: SignedIn<Text>, request: Request, id: Str, new: NewCorrection)
 }
 
 fn raise(edit state: State, tx: Tx, id: Str, correction_id: Str, new: NewCorrection) {
+  // It's pinned to the bars that were asked for, and they still have the numbers that were seen.
+  claim if succeeds {
+    (old state).scores.row(id) is some(was) and was.renumbered_in <= new.revision
+  }
+
+  claim if succeeds {
+    state.bars.row(id) is some(bars)
+      and state.corrections.row((id, correction_id)) is some(raised)
+      and raised.finding.staff == new.staff
+      and if bars.is_sound() {
+        every number: Int {
+          bars.points_at(raised.finding.anchor, number) == (new.first_bar <= number <= new.last_bar)
+        }
+      }
+  }
+
   var score = state.score(id)
+  score.check_seen(new.revision, score.renumbered_in)
   score.touch_staff(new.staff)
-  bars = Span { first: new.first_bar, last: new.last_bar }
+  span = Span { first: new.first_bar, last: new.last_bar }
   finding = Finding {
     staff: new.staff,
     anchor: state.bars_of(id).pin(new.first_bar, new.last_bar),
     text: new.text,
     raised: Stamp { revision: score.revision, by: tx.user_id, at: tx.now },
-    original_bars: bars,
+    original_bars: span,
   }
 
   state.corrections.insert((id, correction_id), Correction { finding })
   state.record(tx, id, score, :raised(Raising {
     correction: correction_id,
     staff: new.staff,
-    bars,
+    bars: span,
   }))
 }
 

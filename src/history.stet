@@ -11,7 +11,7 @@ pub data Creation { bars: Int }
 pub data Raising { correction: Text, staff: Int, bars: Span }
 
 // Bars have the numbers that they had at the time.
-pub type Change = created(Creation) | raised(Raising)
+pub type Change = created(Creation) | raised(Raising) | bars_inserted(Span) | bars_deleted(Span)
 
 pub Change is Json { tag = :member("type") }
 

@@ -10,6 +10,7 @@ import server/http
 import server/members
 import server/saved_state
 import ./accounts
+import ./bar_routes
 import ./correction_routes
 import ./score_routes
 import ./state { database }
@@ -18,6 +19,7 @@ fn add_routes(edit router: http.Router<Text>) {
   accounts.add_routes(edit router)
   score_routes.add_routes(edit router)
   correction_routes.add_routes(edit router)
+  bar_routes.add_routes(edit router)
   router.health("/healthz", () => true)
 }
 

@@ -51,8 +51,9 @@ pub fn with_office(scene: fn(Office)) {
 // A refusal's status and code, as in "409 stale".
 pub fn refusal(reply: Reply) -> Text { "{reply.status()} {reply.text_at("error")}" }
 
-pub fn finding(staff: Int, first_bar: Int, last_bar: Int) -> Text {
+pub fn finding(staff: Int, first_bar: Int, last_bar: Int, revision: Int = 1) -> Text {
   json.object()
+    .put("revision", revision)
     .put("staff", staff)
     .put("first_bar", first_bar)
     .put("last_bar", last_bar)
@@ -60,8 +61,20 @@ pub fn finding(staff: Int, first_bar: Int, last_bar: Int) -> Text {
     .finish()
 }
 
+pub fn Office.revision(self) -> Int { @editor.get(@score).int_at("revision") }
+
 // Has the proofreader raise a correction, and returns its path.
 pub fn Office.raise(self, staff: Int, first_bar: Int, last_bar: Int) -> Text {
-  reply = @proofreader.post("{@score}/corrections", finding(staff, first_bar, last_bar))
+  reply =
+    @proofreader.post("{@score}/corrections", finding(staff, first_bar, last_bar, @revision()))
   "{@score}/corrections/{reply.text_at("id")}"
+}
+
+pub fn bar_edit(at: Int, count: Int, revision: Int) -> Text {
+  json.object().put("revision", revision).put("at", at).put("count", count).finish()
+}
+
+// Has the engraver "insert" or "delete" bars.
+pub fn Office.edit_bars(self, kind: Str, at: Int, count: Int) -> Reply {
+  @engraver.post("{@score}/bars/{kind}", bar_edit(at, count, @revision()))
 }

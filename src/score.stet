@@ -18,7 +18,13 @@ pub data Part { name: Name, staves: List<StaffNumber> }
 
 pub fn Part.has_staff(self, staff: Int) -> Bool { @staves.any(own => own == staff) }
 
-pub data Score { title: Name, staves: List<Name>, parts: List<Part>, revision: Revision = 1 }
+pub data Score {
+  title: Name,
+  staves: List<Name>,
+  parts: List<Part>,
+  revision: Revision = 1,
+  renumbered_in: Revision = 1,  // when bars were last inserted or deleted
+}
 
 pub fn Score.new(title: Name, staves: [Name], parts: [Part]) -> Score {
   // No staff could go to print without someone having agreed it.
@@ -51,6 +57,26 @@ pub fn Score.part(self, number: PartNumber) -> Part {
 
 pub fn Score.check_staff(self, staff: StaffNumber) {
   error.check(staff <= @staves.size, "there is no staff {staff}", code: "no_such_staff")
+}
+
+// A request says which revision its sender has `seen`. This refuses it if what it's about has
+// changed since. Changes to anything else don't matter, so that people can work side by side.
+pub fn Score.check_seen(self, seen: Revision, changed_in: Revision) {
+  claim succeeds == (changed_in <= seen <= @revision)
+
+  error.check(seen <= @revision, "there is no revision {seen} yet", code: "no_such_revision")
+  if changed_in > seen {
+    fail error.conflict("that changed in revision {changed_in}, so look again", code: "stale")
+  }
+}
+
+// Makes the next revision, for an insertion or a deletion of bars.
+pub fn Score.renumber(edit self, seen: Revision) {
+  claim succeeds == (old @renumbered_in <= seen <= old @revision)
+
+  @check_seen(seen, @renumbered_in)
+  @revision += 1
+  @renumbered_in = @revision
 }
 
 // Makes the next revision, for a change to a correction on this staff.

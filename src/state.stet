@@ -123,5 +123,21 @@ pub State is saved_state.Stored {
     kept_steps_follow_roles =
       tx.keeps_rule("each step of a correction is taken by its own role", steps_follow_roles)
     proved require kept_steps_follow_roles
+
+    engravers_edit_bars = bars.all_changes(
+      before.bars,
+      (_, was, now) => was is none or (now is not none and role == :engraver),
+    )
+    kept_engravers_edit_bars =
+      tx.keeps_rule("only an engraver inserts or deletes bars", engravers_edit_bars)
+    proved require kept_engravers_edit_bars
+
+    renumbering_is_noted = bars.all_changes(before.bars, (id, _, _) => {
+      scores.get(id) is some(score) and score.renumbered_in == score.revision
+    })
+
+    kept_renumbering_is_noted =
+      tx.keeps_rule("a score knows when its bars last changed", renumbering_is_noted)
+    proved require kept_renumbering_is_noted
   }
 }

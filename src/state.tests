@@ -112,3 +112,20 @@ test "each step of a correction is taken by its own role" {
   expect rule_against(each("eno", "edda"), none, slip(:open)) == rule
   expect rule_against("pia", none, slip(:closed)) == rule
 }
+
+fn rule_against_new_bar(user_id: Str, make_edit: fn(edit Score)) -> Text {
+  broken_rule(with_duet(), user_id, state => {
+    state.bars.put("s", Bars(9))
+    revise(edit state, user_id, make_edit)
+  })
+}
+
+test "only an engraver inserts or deletes bars" {
+  expect rule_against_new_bar("eno", score => score.renumbered_in = 2) == ""
+  expect rule_against_new_bar(each("pia", "edda"), score => score.renumbered_in = 2)
+    == "only an engraver inserts or deletes bars"
+}
+
+test "a score knows when its bars last changed" {
+  expect rule_against_new_bar("eno", _ => {}) == "a score knows when its bars last changed"
+}

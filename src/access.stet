@@ -8,6 +8,9 @@ import ./state { State }
 pub table Action | role: Role {
   create_score   | :editor
   raise          | :proofreader
+  resolve        | :engraver
+  close          | :proofreader
+  reopen         | :proofreader
   edit_bars      | :engraver
 }
 

@@ -1,21 +1,23 @@
-// Raising corrections, and looking them up.
+// Raising corrections, taking them through their steps, and looking them up.
 import json { Json }
 import server/http { Created, Reply, Request, Response, SignedIn }
 import server/saved_state { Tx }
 import server/verbs { Verbs }
 import ./access
 import ./bars { BarNumber }
-import ./correction { Correction, Finding, Remark, Status }
-import ./history { Raising, Revision, Stamp }
+import ./correction { Correction, Finding, Remark, Status, Step }
+import ./history { Change, Handling, Raising, Revision, Stamp }
 import ./score { PartNumber, StaffNumber }
 import ./spans { Span }
 import ./state { database, State }
-import ./views { CorrectionView, Page, PageSize }
+import ./views { CorrectionView, EventView, Page, PageSize, Paging }
 
 pub fn add_routes(edit router: http.Router<Text>) {
   router.read("GET /scores/:id/corrections", list)
   router.write("POST /scores/:id/corrections", create)
   router.read("GET /scores/:id/corrections/:correction_id", show)
+  router.read("GET /scores/:id/corrections/:correction_id/history", show_history)
+  router.write("POST /scores/:id/corrections/:correction_id/:step", take_step)
 }
 
 data NewCorrection is Json {
@@ -64,12 +66,60 @@ fn raise(edit state: State, tx: Tx, id: Str, correction_id: Str, new: NewCorrect
     original_bars: span,
   }
 
-  state.corrections.insert((id, correction_id), Correction { finding })
+  state.corrections.insert((id, correction_id), Correction { finding, changed_in: score.revision })
   state.record(tx, id, score, :raised(Raising {
     correction: correction_id,
     staff: new.staff,
     bars: span,
   }))
+}
+
+data StepTaken is Json { revision: Revision, note: Remark? = none }
+
+fn take_step(
+  caller: SignedIn<Text>,
+  request: Request,
+  id: Str,
+  correction_id: Str,
+  step: Step,
+  taken: StepTaken,
+) -> Response {
+  database.write(request, caller, (state, tx) => {
+    handling = Handling { correction: correction_id, note: taken.note }
+    (action, change): (access.Action, Change) = match step {
+      :resolve => (:resolve, :resolved(handling))
+      :close => (:close, :closed(handling))
+      :reopen => (:reopen, :reopened(handling))
+    }
+
+    access.permit(state, tx, action)
+    var score = state.score(id), correction = state.correction(id, correction_id)
+    score.check_seen(taken.revision, correction.changed_in)
+    score.touch_staff(correction.finding.staff)
+    correction.take_step(step, score.revision)
+    state.corrections.put((id, correction_id), correction)
+    state.record(tx, id, score, change)
+    http.json_of(200, views.find_correction(state, id, correction_id))
+  })
+}
+
+fn show_history(
+  _: SignedIn<Text>,
+  request: Request,
+  id: Str,
+  correction_id: Str,
+  paging: Paging,
+) -> Page<EventView> {
+  database.read(request, state => {
+    _ = state.correction(id, correction_id)
+    events = state.history.all_with_key(it => it.correction, correction_id)
+    page = events.page(
+      paging.from,
+      paging.limit,
+      ((_, revision), event) => views.event_view(state, revision, event),
+    )
+    Page { items: page.items, next: page.next }
+  })
 }
 
 fn show(_: SignedIn<Text>, request: Request, id: Str, correction_id: Str) -> CorrectionView {

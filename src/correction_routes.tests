@@ -1,5 +1,5 @@
 import server/scenarios
-import ./office { finding, refusal, trio, with_office }
+import ./office { finding, refusal, seen, trio, with_office }
 
 with scenarios
 
@@ -45,5 +45,76 @@ test "corrections are listed by score, part and staff" {
     other = "/scores/{o.editor.post("/scores", trio).text_at("id")}"
     expect o.editor.get("{other}/corrections").int_at("items.size") == 0
     expect o.editor.get(o.raise(1, 1, 1).replace(o.score, other)).status() == 404
+  })
+}
+
+test "a correction is resolved and then closed, and can be reopened after either" {
+  with_office(o => {
+    path = o.raise(1, 4, 6)
+    for (step, outcome) in [
+      ("close", "409 wrong_status"),
+      ("reopen", "409 wrong_status"),
+      ("resolve", "resolved"),
+      ("resolve", "409 wrong_status"),
+      ("reopen", "open"),
+      ("resolve", "resolved"),
+      ("close", "closed"),
+      ("close", "409 wrong_status"),
+      ("resolve", "409 wrong_status"),
+      ("reopen", "open"),
+      ("forget", "404 not_found"),
+    ] {
+      reply = o.step(path, step)
+      expect outcome == if reply.status() == 200 { reply.text_at("status") } else { refusal(reply) }
+    }
+  })
+}
+
+test "an engraver only resolves, and only an engraver does" {
+  with_office(o => {
+    path = o.raise(1, 4, 6)
+    for client in [o.proofreader, o.editor] {
+      expect refusal(client.post("{path}/resolve", seen(2))) == "403 wrong_role"
+    }
+
+    _ = o.step(path, "resolve")
+    for client in [o.engraver, o.editor] {
+      expect refusal(client.post("{path}/close", seen(3))) == "403 wrong_role"
+      expect refusal(client.post("{path}/reopen", seen(3))) == "403 wrong_role"
+    }
+
+    expect o.editor.get("{o.score}/corrections?status=open&status=resolved").int_at("items.size")
+      == 1
+    expect o.editor.get("{o.score}/corrections?status=closed").int_at("items.size") == 0
+  })
+}
+
+test "nobody closes a second fix on the strength of the first" {
+  with_office(o => {
+    path = o.raise(1, 4, 6)
+    first_fix = o.step(path, "resolve").int_at("revision")
+    for step in ["reopen", "resolve"] { _ = o.step(path, step) }
+    expect refusal(o.proofreader.post("{path}/close", seen(first_fix))) == "409 stale"
+  })
+}
+
+test "a closed correction is still at its music when it's reopened" {
+  with_office(o => {
+    path = o.raise(1, 4, 6)
+    for step in ["resolve", "close"] { _ = o.step(path, step) }
+    _ = o.edit_bars("insert", 1, 3)
+    expect o.step(path, "reopen").json_at("bars") == `[{"first":7,"last":9}]`
+  })
+}
+
+test "a correction's history has its own steps, with their notes" {
+  with_office(o => {
+    path = o.raise(1, 4, 6)
+    _ = o.raise(1, 4, 6)
+    _ = o.engraver.post("{path}/resolve", `{"revision":2,"note":"Sharpened"}`)
+    events = o.editor.get("{path}/history")
+    expect events.int_at("items.size") == 2 and events.text_at("items.1.by") == "eno"
+    expect events.text_at("items.1.change.type") == "resolved"
+    expect events.text_at("items.1.change.note") == "Sharpened"
   })
 }

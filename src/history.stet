@@ -9,10 +9,27 @@ pub data Stamp { revision: Revision, by: Text, at: Moment }
 
 pub data Creation { bars: Int }
 pub data Raising { correction: Text, staff: Int, bars: Span }
+pub data Handling { correction: Text, note: Text? }
 
 // Bars have the numbers that they had at the time.
-pub type Change = created(Creation) | raised(Raising) | bars_inserted(Span) | bars_deleted(Span)
+pub type Change =
+  | created(Creation)
+  | raised(Raising)
+  | resolved(Handling)
+  | closed(Handling)
+  | reopened(Handling)
+  | bars_inserted(Span)
+  | bars_deleted(Span)
 
 pub Change is Json { tag = :member("type") }
+
+// The id of the correction that it's about.
+pub fn Change.correction(self) -> Text? {
+  match self {
+    :raised(raising) => raising.correction
+    :resolved(handling) | :closed(handling) | :reopened(handling) => handling.correction
+    :created(_) | :bars_inserted(_) | :bars_deleted(_) => none
+  }
+}
 
 pub data Event { by: Text, at: Moment, change: Change }

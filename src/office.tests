@@ -78,3 +78,12 @@ pub fn bar_edit(at: Int, count: Int, revision: Int) -> Text {
 pub fn Office.edit_bars(self, kind: Str, at: Int, count: Int) -> Reply {
   @engraver.post("{@score}/bars/{kind}", bar_edit(at, count, @revision()))
 }
+
+// A body that only says which revision its sender has seen.
+pub fn seen(revision: Int) -> Text { json.object().put("revision", revision).finish() }
+
+// Has the right person "resolve", "close" or "reopen" the correction at this path.
+pub fn Office.step(self, correction: Str, step: Str) -> Reply {
+  client = if step == "resolve" { @engraver } else { @proofreader }
+  client.post("{correction}/{step}", seen(@revision()))
+}

@@ -6,7 +6,7 @@ import ./access
 import ./bars { BarCount }
 import ./score { max_parts, max_staves, Name, Part, Score, StaffNumber }
 import ./state { database }
-import ./views { EventView, Page, PageSize, ScoreView }
+import ./views { EventView, Page, Paging, ScoreView }
 
 pub fn add_routes(edit router: http.Router<Text>) {
   router.read("GET /scores", list)
@@ -36,21 +36,20 @@ fn show(_: SignedIn<Text>, request: Request, id: Str) -> ScoreView {
   database.read(request, state => views.score_view(state, id))
 }
 
-data Wanted is http.Query { from: Text = "", limit: PageSize = 50 }
 data Summary is Json { id: Text, title: Text }
 
-fn list(_: SignedIn<Text>, request: Request, wanted: Wanted) -> Page<Summary> {
+fn list(_: SignedIn<Text>, request: Request, paging: Paging) -> Page<Summary> {
   database.read(request, state => {
     page = state.scores.all()
-      .page(wanted.from, wanted.limit, (id, score) => Summary { id, title: score.title })
+      .page(paging.from, paging.limit, (id, score) => Summary { id, title: score.title })
     Page { items: page.items, next: page.next }
   })
 }
 
-fn show_history(_: SignedIn<Text>, request: Request, id: Str, wanted: Wanted) -> Page<EventView> {
+fn show_history(_: SignedIn<Text>, request: Request, id: Str, paging: Paging) -> Page<EventView> {
   database.read(request, state => {
     _ = state.score(id)
-    page = state.history.all().under(id).page(wanted.from, wanted.limit, ((_, revision), event) => {
+    page = state.history.all().under(id).page(paging.from, paging.limit, ((_, revision), event) => {
       views.event_view(state, revision, event)
     })
 

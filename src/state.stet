@@ -8,6 +8,14 @@ import ./history { Change, Creation, Event }
 import ./people { Person, Role }
 import ./score { Score }
 
+pub data EventIndexes { correction: store.Index<Text> }
+
+pub EventIndexes is store.Indexes<(Text, Int), Event> {
+  fn add_keys(edit self, _key: (Text, Int), event: Event) {
+    if event.change.correction() is some(id) { @correction.add(id) }
+  }
+}
+
 pub type State {
   // By account id. Someone who has left keeps their row, so that their work keeps their name.
   pub people: store.Table<Text, Person> = store.Table(),
@@ -21,7 +29,7 @@ pub type State {
   pub corrections: store.Table<(Text, Text), Correction> = store.Table(),
 
   // By score id and revision.
-  pub history: store.Table<(Text, Int), Event> = store.Table(),
+  pub history: store.Table<(Text, Int), Event, store.InMemory, EventIndexes> = store.Table(),
 }
 
 pub State is store.Tables
@@ -113,10 +121,22 @@ pub State is saved_state.Stored {
       tx.keeps_rule("a correction is never removed, moved or reworded", findings_stay)
     proved require kept_findings_stay
 
+    engravers_never_close = role != :engraver
+      or corrections.all_new_values(
+        before.corrections,
+        correction => correction.status,
+        status => status is not :closed,
+      )
+    kept_engravers_never_close =
+      tx.keeps_rule("an engraver never closes a correction", engravers_never_close)
+    proved require kept_engravers_never_close
+
     steps_follow_roles = corrections.all_changes(
       before.corrections,
       (_, was, now) => match (was?.status, now?.status) {
-        (none, some(:open)) => role == :proofreader
+        (none | some(:resolved) | some(:closed), some(:open)) => role == :proofreader
+        (some(:open), some(:resolved)) => role == :engraver
+        (some(:resolved), some(:closed)) => role == :proofreader
         (old_status, new_status) => old_status == new_status
       },
     )

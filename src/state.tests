@@ -86,7 +86,7 @@ fn slip(status: Status, bar: Int = 1) -> Correction {
     original_bars: Span { first: 1, last: 1 },
   }
 
-  Correction { finding, status }
+  Correction { finding, changed_in: 2, status }
 }
 
 // The rule that `user_id` would break by replacing one correction with another.
@@ -111,6 +111,16 @@ test "each step of a correction is taken by its own role" {
   expect rule_against("pia", none, slip(:open)) == ""
   expect rule_against(each("eno", "edda"), none, slip(:open)) == rule
   expect rule_against("pia", none, slip(:closed)) == rule
+  expect rule_against("eno", slip(:open), slip(:resolved)) == ""
+  expect rule_against("pia", slip(:open), slip(each(:resolved, :closed))) == rule
+  expect rule_against("pia", slip(:resolved), slip(:closed)) == ""
+  expect rule_against("edda", slip(:resolved), slip(:closed)) == rule
+  expect rule_against("eno", slip(:closed), slip(:open)) == rule
+}
+
+test "an engraver never closes a correction" {
+  was = each(none, some(slip(:open)), some(slip(:resolved)))
+  expect rule_against("eno", was, slip(:closed)) == "an engraver never closes a correction"
 }
 
 fn rule_against_new_bar(user_id: Str, make_edit: fn(edit Score)) -> Text {

@@ -1,6 +1,7 @@
 // What clients are sent. These have their own types, so that what's stored can change without
 // changing the API.
 import json { Json }
+import server/http
 import ./bars { Bars }
 import ./correction { Correction, Status }
 import ./history { Change, Event, Stamp }
@@ -100,6 +101,8 @@ pub fn event_view(state: State, revision: Int, event: Event) -> EventView {
 }
 
 pub type PageSize = Int where 1 <= it <= 200
+pub data Paging { from: Text = "", limit: PageSize = 50 }
+pub Paging is http.Query
 
 // One page of a list. To get the following page, a client passes `next` as `from`.
 pub data Page<Item> { items: List<Item>, next: Text? }

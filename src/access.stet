@@ -11,6 +11,7 @@ pub table Action | role: Role {
   resolve        | :engraver
   close          | :proofreader
   reopen         | :proofreader
+  agree          | :proofreader
   edit_bars      | :engraver
 }
 

@@ -10,6 +10,7 @@ pub data Stamp { revision: Revision, by: Text, at: Moment }
 pub data Creation { bars: Int }
 pub data Raising { correction: Text, staff: Int, bars: Span }
 pub data Handling { correction: Text, note: Text? }
+pub data Agreement { part: Int }
 
 // Bars have the numbers that they had at the time.
 pub type Change =
@@ -20,6 +21,7 @@ pub type Change =
   | reopened(Handling)
   | bars_inserted(Span)
   | bars_deleted(Span)
+  | agreed(Agreement)
 
 pub Change is Json { tag = :member("type") }
 
@@ -28,8 +30,13 @@ pub fn Change.correction(self) -> Text? {
   match self {
     :raised(raising) => raising.correction
     :resolved(handling) | :closed(handling) | :reopened(handling) => handling.correction
-    :created(_) | :bars_inserted(_) | :bars_deleted(_) => none
+    :created(_) | :bars_inserted(_) | :bars_deleted(_) | :agreed(_) => none
   }
 }
 
-pub data Event { by: Text, at: Moment, change: Change }
+pub data Event {
+  by: Text,
+  at: Moment,
+  change: Change,
+  canceled_agreements: List<Int> = [],  // by part number
+}

@@ -13,6 +13,7 @@ import ./accounts
 import ./bar_routes
 import ./correction_routes
 import ./score_routes
+import ./sign_off_routes
 import ./state { database }
 
 fn add_routes(edit router: http.Router<Text>) {
@@ -20,6 +21,7 @@ fn add_routes(edit router: http.Router<Text>) {
   score_routes.add_routes(edit router)
   correction_routes.add_routes(edit router)
   bar_routes.add_routes(edit router)
+  sign_off_routes.add_routes(edit router)
   router.health("/healthz", () => true)
 }
 

@@ -87,3 +87,13 @@ pub fn Office.step(self, correction: Str, step: Str) -> Reply {
   client = if step == "resolve" { @engraver } else { @proofreader }
   client.post("{correction}/{step}", seen(@revision()))
 }
+
+pub fn Office.agree(self, part: Int) -> Reply {
+  @proofreader.post("{@score}/parts/{part}/agree", seen(@revision()))
+}
+
+// The numbers of the parts that are agreed.
+pub fn Office.agreed(self) -> List<Int> {
+  shown = @editor.get(@score)
+  [1, 2, 3].filter(part => shown.json_at("parts.{part - 1}.agreed") != "null")
+}

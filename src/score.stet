@@ -1,7 +1,7 @@
 // A score's outline: its staves, and the parts that they make up.
 import error
 import unicode
-import ./history { Revision }
+import ./history { Revision, Stamp }
 
 pub const max_staves = 200
 pub const max_parts = 200
@@ -14,9 +14,19 @@ pub type StaffNumber = Int where 1 <= it <= max_staves
 pub type PartNumber = Int where 1 <= it <= max_parts
 
 // Parts may share a staff, as two flutes often do.
-pub data Part { name: Name, staves: List<StaffNumber> }
+pub data Part {
+  name: Name,
+  staves: List<StaffNumber>,
+  changed_in: Revision = 1,
+  agreement: Stamp? = none,
+}
 
 pub fn Part.has_staff(self, staff: Int) -> Bool { @staves.any(own => own == staff) }
+
+fn Part.touch(edit self, revision: Revision) {
+  @changed_in = revision
+  @agreement = none
+}
 
 pub data Score {
   title: Name,
@@ -70,17 +80,70 @@ pub fn Score.check_seen(self, seen: Revision, changed_in: Revision) {
   }
 }
 
-// Makes the next revision, for an insertion or a deletion of bars.
+// Makes the next revision, for an insertion or a deletion of bars. That touches every part, since
+// even a player who is resting has to count the bars.
 pub fn Score.renumber(edit self, seen: Revision) {
   claim succeeds == (old @renumbered_in <= seen <= old @revision)
+  claim if succeeds {
+    every part in @parts { part.agreement is none and part.changed_in == @revision }
+  }
 
   @check_seen(seen, @renumbered_in)
   @revision += 1
   @renumbered_in = @revision
+  for edit part in @parts { part.touch(@revision) }
 }
 
 // Makes the next revision, for a change to a correction on this staff.
 pub fn Score.touch_staff(edit self, staff: StaffNumber) {
+  // It cancels the agreement on the parts that have this staff, and on no others.
+  claim @parts.size == old @parts.size
+  claim if succeeds {
+    every at, was in old @parts {
+      @parts[at]
+        == if was.staves.has(staff) {
+          Part { ..was, changed_in: @revision, agreement: none }
+        } else {
+          was
+        }
+    }
+  }
+
   @check_staff(staff)
   @revision += 1
+  for edit part in @parts {
+    if part.has_staff(staff) { part.touch(@revision) }
+  }
+}
+
+// Makes the next revision, in which this part is agreed.
+pub fn Score.agree(edit self, number: PartNumber, seen: Revision, by: Str, at: Moment) {
+  claim succeeds
+    == ((old @parts).get(number - 1) is some(was)
+      and was.agreement is none
+      and was.changed_in <= seen <= old @revision)
+  claim @parts.size == old @parts.size
+  claim if succeeds { @parts[number - 1].agreement is not none }
+  claim every i, was in old @parts {
+    if i != number - 1 { @parts[i] == was }
+  }
+
+  part = @part(number)
+  @check_seen(seen, part.changed_in)
+  if part.agreement is not none {
+    fail error.conflict("part {number} is already agreed", code: "already_agreed")
+  }
+
+  @revision += 1
+  @parts[number - 1].agreement = Stamp { revision: @revision, by, at }
+}
+
+// The numbers of the parts that were agreed in an earlier revision, and aren't now.
+pub fn Score.canceled_since(self, earlier: Score) -> List<Int> {
+  var numbers = List<Int>()
+  for at, was in earlier.parts {
+    if was.agreement is not none and @parts[at].agreement is none { numbers.push(at + 1) }
+  }
+
+  numbers
 }

@@ -6,7 +6,18 @@ import ./bars { BarCount, Bars }
 import ./correction { Correction }
 import ./history { Change, Creation, Event }
 import ./people { Person, Role }
-import ./score { Score }
+import ./score { Part, Score }
+
+// The corrections that aren't closed, by score id and staff.
+pub data CorrectionIndexes { unclosed_on_staff: store.Index<(Text, Int)> }
+
+pub CorrectionIndexes is store.Indexes<(Text, Text), Correction> {
+  fn add_keys(edit self, key: (Text, Text), correction: Correction) {
+    if correction.status is not :closed {
+      @unclosed_on_staff.add((key.0, correction.finding.staff))
+    }
+  }
+}
 
 pub data EventIndexes { correction: store.Index<Text> }
 
@@ -26,7 +37,8 @@ pub type State {
   pub bars: store.Table<Text, Bars> = store.Table(),
 
   // By score id and correction id.
-  pub corrections: store.Table<(Text, Text), Correction> = store.Table(),
+  pub corrections: store.Table<(Text, Text), Correction, store.InMemory, CorrectionIndexes> =
+    store.Table(),
 
   // By score id and revision.
   pub history: store.Table<(Text, Int), Event, store.InMemory, EventIndexes> = store.Table(),
@@ -55,6 +67,10 @@ pub fn State.correction(self, score_id: Str, id: Str) -> Correction {
   @corrections.get((score_id, id)) else fail error.not_found("there is no such correction")
 }
 
+pub fn State.unclosed_in_part(self, score_id: Str, part: Part) -> Int {
+  part.staves.sum(staff => @corrections.count_by(it => it.unclosed_on_staff, (score_id, staff)))
+}
+
 pub fn State.add_score(edit self, tx: Tx, id: Str, take score: Score, bars: BarCount) {
   event = Event { by: tx.user_id, at: tx.now, change: :created(Creation { bars }) }
   @history.insert((id, score.revision), event)
@@ -64,7 +80,9 @@ pub fn State.add_score(edit self, tx: Tx, id: Str, take score: Score, bars: BarC
 
 // Saves a score's next revision, along with the event that explains it.
 pub fn State.record(edit self, tx: Tx, id: Str, take score: Score, take change: Change) {
-  @history.insert((id, score.revision), Event { by: tx.user_id, at: tx.now, change })
+  canceled_agreements = score.canceled_since(@score(id))
+  event = Event { by: tx.user_id, at: tx.now, change, canceled_agreements }
+  @history.insert((id, score.revision), event)
   @scores.put(id, score)
 }
 
@@ -75,6 +93,10 @@ fn is_recorded(before: State, after: State, id: Str, author: Str) -> Bool {
   score.revision - 1 == (before.scores.get(id)?.revision else 0)
     and not before.history.has(key)
     and after.history.get(key)?.by == author
+}
+
+fn is_touched(score: Score, part: Part) -> Bool {
+  part.agreement is none and part.changed_in == score.revision
 }
 
 pub State is saved_state.Stored {
@@ -159,5 +181,45 @@ pub State is saved_state.Stored {
     kept_renumbering_is_noted =
       tx.keeps_rule("a score knows when its bars last changed", renumbering_is_noted)
     proved require kept_renumbering_is_noted
+
+    outlines_stay = scores.all_changes(before.scores, (_, old_score, new_score) => {
+      was = old_score else return true
+      now = new_score else return false
+      now.staves == was.staves
+        and now.parts.size == was.parts.size
+        and every at, part in was.parts { now.parts[at].staves == part.staves }
+    })
+
+    kept_outlines_stay = tx.keeps_rule(
+      "a score keeps its staves, and each part keeps its share of them",
+      outlines_stay,
+    )
+    proved require kept_outlines_stay
+
+    proofreaders_agree = role == :proofreader
+      or scores.all_changes(before.scores, (_, was, new_score) => {
+        now = new_score else return true
+        every at, part in now.parts {
+          part.agreement is none or part.agreement == was?.parts.get(at)?.agreement
+        }
+      })
+
+    kept_proofreaders_agree = tx.keeps_rule("only a proofreader agrees a part", proofreaders_agree)
+    proved require kept_proofreaders_agree
+
+    changes_cancel = bars.all_changes(before.bars, (id, _, _) => {
+      scores.get(id) is some(score) and score.parts.all(part => is_touched(score, part))
+    })
+      and corrections.all_changes(before.corrections, ((id, _), _, now) => {
+        scores.get(id) is some(score)
+          and now is some(correction)
+          and score.parts.all(
+            part => is_touched(score, part) or not part.staves.has(correction.finding.staff)
+          )
+      })
+
+    kept_changes_cancel =
+      tx.keeps_rule("a change cancels the agreement on every part that it touches", changes_cancel)
+    proved require kept_changes_cancel
   }
 }

@@ -96,7 +96,7 @@ fn rule_against(user_id: Str, was: Correction?, now: Correction?) -> Text {
   broken_rule(before, user_id, state => {
     state.corrections.remove(("s", "c"))
     if now is some(correction) { state.corrections.insert(("s", "c"), correction) }
-    revise(edit state, user_id, _ => {})
+    revise(edit state, user_id, score => score.parts[0].changed_in = 2)
   })
 }
 
@@ -123,6 +123,11 @@ test "an engraver never closes a correction" {
   expect rule_against("eno", was, slip(:closed)) == "an engraver never closes a correction"
 }
 
+fn note_new_bar(edit score: Score) {
+  score.renumbered_in = 2
+  for edit part in score.parts { part.changed_in = 2 }
+}
+
 fn rule_against_new_bar(user_id: Str, make_edit: fn(edit Score)) -> Text {
   broken_rule(with_duet(), user_id, state => {
     state.bars.put("s", Bars(9))
@@ -131,11 +136,45 @@ fn rule_against_new_bar(user_id: Str, make_edit: fn(edit Score)) -> Text {
 }
 
 test "only an engraver inserts or deletes bars" {
-  expect rule_against_new_bar("eno", score => score.renumbered_in = 2) == ""
-  expect rule_against_new_bar(each("pia", "edda"), score => score.renumbered_in = 2)
+  expect rule_against_new_bar("eno", note_new_bar) == ""
+  expect rule_against_new_bar(each("pia", "edda"), note_new_bar)
     == "only an engraver inserts or deletes bars"
 }
 
 test "a score knows when its bars last changed" {
   expect rule_against_new_bar("eno", _ => {}) == "a score knows when its bars last changed"
+}
+
+const signed = Stamp { revision: 2, by: "pia", at: Moment.epoch() }
+
+fn rule_against_revision(before: State, user_id: Str, make_edit: fn(edit Score)) -> Text {
+  broken_rule(before, user_id, state => revise(edit state, user_id, make_edit))
+}
+
+test "a score keeps its staves, and each part keeps its share of them" {
+  rule = "a score keeps its staves, and each part keeps its share of them"
+  expect rule_against_revision(with_duet(), "edda", score => score.parts.truncate(1)) == rule
+  expect rule_against_revision(with_duet(), "edda", score => score.parts[1].staves = [1]) == rule
+  expect rule_against_revision(with_duet(), "edda", score => score.staves.push("Harp")) == rule
+}
+
+test "only a proofreader agrees a part" {
+  expect rule_against_revision(with_duet(), "pia", score => score.parts[1].agreement = signed) == ""
+  expect rule_against_revision(
+    with_duet(),
+    each("eno", "edda"),
+    score => score.parts[1].agreement = signed,
+  ) == "only a proofreader agrees a part"
+}
+
+test "a change cancels the agreement on every part that it touches" {
+  rule = "a change cancels the agreement on every part that it touches"
+  expect rule_against_new_bar("eno", score => score.renumbered_in = 2) == rule
+
+  var agreed = with_duet()
+  revise(edit agreed, "pia", score => score.parts[0].agreement = signed)
+  expect rule == broken_rule(agreed, "pia", state => {
+    state.corrections.insert(("s", "c"), slip(:open))
+    revise(edit state, "pia", score => score.parts[0].changed_in = 3)
+  })
 }

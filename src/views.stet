@@ -16,7 +16,16 @@ fn stamp_view(state: State, stamp: Stamp) -> StampView {
 }
 
 data StaffView { number: Int, name: Text }
-data PartView { number: Int, name: Text, staves: List<Int> }
+
+data PartView {
+  number: Int,
+  name: Text,
+  staves: List<Int>,
+  unclosed_corrections: Int,
+  agreed: StampView?,
+}
+
+PartView is Json { writes_null = true }
 
 pub data ScoreView {
   id: Text,
@@ -38,6 +47,8 @@ pub fn score_view(state: State, id: Str) -> ScoreView {
       number: at + 1,
       name: part.name,
       staves: part.staves.map(staff => Int(staff)),
+      unclosed_corrections: state.unclosed_in_part(id, part),
+      agreed: part.agreement.map(stamp => stamp_view(state, stamp)),
     })
   }
 
@@ -94,10 +105,22 @@ pub fn correction_view(
   }
 }
 
-pub data EventView is Json { revision: Int, by: Text, at: Moment, change: Change }
+pub data EventView is Json {
+  revision: Int,
+  by: Text,
+  at: Moment,
+  change: Change,
+  canceled_agreements: List<Int>,
+}
 
 pub fn event_view(state: State, revision: Int, event: Event) -> EventView {
-  EventView { revision, by: state.person(event.by).name, at: event.at, change: event.change }
+  EventView {
+    revision,
+    by: state.person(event.by).name,
+    at: event.at,
+    change: event.change,
+    canceled_agreements: event.canceled_agreements,
+  }
 }
 
 pub type PageSize = Int where 1 <= it <= 200

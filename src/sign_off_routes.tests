@@ -1,0 +1,56 @@
+import server/scenarios
+import ./office { refusal, seen, with_office }
+
+with scenarios
+
+test "a proofreader agrees a part once its corrections are closed" {
+  with_office(o => {
+    path = o.raise(3, 1, 2)
+    expect o.editor.get(o.score).int_at("parts.2.unclosed_corrections") == 1
+    expect o.agree(1).text_at("parts.0.agreed.by") == "pia"
+    expect refusal(o.agree(3)) == "409 unclosed_corrections"
+    _ = o.step(path, "resolve")
+    expect refusal(o.agree(3)) == "409 unclosed_corrections"
+    _ = o.step(path, "close")
+    expect o.agree(3).status() == 200 and o.agreed() == [1, 3]
+    expect refusal(o.agree(3)) == "409 already_agreed"
+    expect o.agree(4).status() == 404
+    for client in [o.engraver, o.editor] {
+      expect refusal(client.post("{o.score}/parts/2/agree", seen(o.revision()))) == "403 wrong_role"
+    }
+  })
+}
+
+test "raising or reopening a correction cancels agreement on the parts that have its staff" {
+  with_office(o => {
+    path = o.raise(2, 1, 1)
+    for step in ["resolve", "close"] { _ = o.step(path, step) }
+    for part in 1..=3 { _ = o.agree(part) }
+    shared_staff = o.raise(1, 1, 1)
+    expect o.agreed() == [3]
+    expect o.editor.get("{shared_staff}/history").json_at("items.0.canceled_agreements") == "[1,2]"
+    _ = o.step(path, "reopen")
+    expect o.agreed() == []
+  })
+}
+
+test "inserting or deleting a bar cancels every agreement" {
+  with_office(o => {
+    for part in 1..=3 { _ = o.agree(part) }
+    expect o.edit_bars(each("insert", "delete"), 10, 1).status() == 200
+    expect o.agreed() == []
+  })
+}
+
+test "nobody agrees a part that changed after they looked" {
+  with_office(o => {
+    path = o.raise(2, 1, 1)
+    for step in ["resolve", "close"] { _ = o.step(path, step) }
+    expect refusal(o.proofreader.post("{o.score}/parts/3/agree", seen(1))) == "409 stale"
+    expect o.proofreader.post("{o.score}/parts/1/agree", seen(1)).status() == 200
+
+    looked = o.revision()
+    _ = o.edit_bars("insert", 11, 1)
+    expect refusal(o.proofreader.post("{o.score}/parts/2/agree", seen(looked))) == "409 stale"
+  })
+}

@@ -12,6 +12,7 @@ pub table Action | role: Role {
   close          | :proofreader
   reopen         | :proofreader
   agree          | :proofreader
+  release        | :editor
   edit_bars      | :engraver
 }
 

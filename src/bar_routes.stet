@@ -39,7 +39,7 @@ fn edit_bars(
 ) -> Response {
   database.write(request, caller, (state, tx) => {
     access.permit(state, tx, :edit_bars)
-    var score = state.score(id), bars = state.bars_of(id)
+    var score = state.score_to_change(id), bars = state.bars_of(id)
     score.renumber(wanted.revision)
     span = Span { first: wanted.at, last: wanted.at + wanted.count - 1 }
     match kind {

@@ -54,7 +54,7 @@ fn raise(edit state: State, tx: Tx, id: Str, correction_id: Str, new: NewCorrect
       }
   }
 
-  var score = state.score(id)
+  var score = state.score_to_change(id)
   score.check_seen(new.revision, score.renumbered_in)
   score.touch_staff(new.staff)
   span = Span { first: new.first_bar, last: new.last_bar }
@@ -93,7 +93,7 @@ fn take_step(
     }
 
     access.permit(state, tx, action)
-    var score = state.score(id), correction = state.correction(id, correction_id)
+    var score = state.score_to_change(id), correction = state.correction(id, correction_id)
     score.check_seen(taken.revision, correction.changed_in)
     score.touch_staff(correction.finding.staff)
     correction.take_step(step, score.revision)

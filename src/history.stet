@@ -22,6 +22,7 @@ pub type Change =
   | bars_inserted(Span)
   | bars_deleted(Span)
   | agreed(Agreement)
+  | released
 
 pub Change is Json { tag = :member("type") }
 
@@ -30,7 +31,7 @@ pub fn Change.correction(self) -> Text? {
   match self {
     :raised(raising) => raising.correction
     :resolved(handling) | :closed(handling) | :reopened(handling) => handling.correction
-    :created(_) | :bars_inserted(_) | :bars_deleted(_) | :agreed(_) => none
+    :created(_) | :bars_inserted(_) | :bars_deleted(_) | :agreed(_) | :released => none
   }
 }
 

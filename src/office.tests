@@ -97,3 +97,5 @@ pub fn Office.agreed(self) -> List<Int> {
   shown = @editor.get(@score)
   [1, 2, 3].filter(part => shown.json_at("parts.{part - 1}.agreed") != "null")
 }
+
+pub fn Office.release(self) -> Reply { @editor.post("{@score}/release", "") }

@@ -34,6 +34,7 @@ pub data Score {
   parts: List<Part>,
   revision: Revision = 1,
   renumbered_in: Revision = 1,  // when bars were last inserted or deleted
+  released: Stamp? = none,
 }
 
 pub fn Score.new(title: Name, staves: [Name], parts: [Part]) -> Score {
@@ -136,6 +137,16 @@ pub fn Score.agree(edit self, number: PartNumber, seen: Revision, by: Str, at: M
 
   @revision += 1
   @parts[number - 1].agreement = Stamp { revision: @revision, by, at }
+}
+
+// Makes the last revision.
+pub fn Score.release(edit self, by: Str, at: Moment) {
+  if @parts.find_where(part => part.agreement is none) is some(index) {
+    fail error.conflict("part {index + 1} isn't agreed", code: "parts_not_agreed")
+  }
+
+  @revision += 1
+  @released = Stamp { revision: @revision, by, at }
 }
 
 // The numbers of the parts that were agreed in an earlier revision, and aren't now.

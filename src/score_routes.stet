@@ -36,12 +36,16 @@ fn show(_: SignedIn<Text>, request: Request, id: Str) -> ScoreView {
   database.read(request, state => views.score_view(state, id))
 }
 
-data Summary is Json { id: Text, title: Text }
+data Summary is Json { id: Text, title: Text, is_released: Bool }
 
 fn list(_: SignedIn<Text>, request: Request, paging: Paging) -> Page<Summary> {
   database.read(request, state => {
-    page = state.scores.all()
-      .page(paging.from, paging.limit, (id, score) => Summary { id, title: score.title })
+    page = state.scores.all().page(paging.from, paging.limit, (id, score) => Summary {
+      id,
+      title: score.title,
+      is_released: score.released is not none,
+    })
+
     Page { items: page.items, next: page.next }
   })
 }

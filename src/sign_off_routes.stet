@@ -1,16 +1,18 @@
-// Agreeing a score's parts.
+// Agreeing a score's parts, and releasing it for printing.
 import error
 import json { Json }
 import server/http { Request, Response, SignedIn }
+import server/saved_state { Tx }
 import server/verbs { Verbs }
 import ./access
 import ./history { Agreement, Revision }
 import ./score { PartNumber }
-import ./state { database }
+import ./state { database, State }
 import ./views
 
 pub fn add_routes(edit router: http.Router<Text>) {
   router.write("POST /scores/:id/parts/:number/agree", agree)
+  router.write("POST /scores/:id/release", release)
 }
 
 data Seen is Json { revision: Revision }
@@ -24,7 +26,7 @@ fn agree(
 ) -> Response {
   database.write(request, caller, (state, tx) => {
     access.permit(state, tx, :agree)
-    var score = state.score(id)
+    var score = state.score_to_change(id)
     score.agree(number, seen.revision, tx.user_id, tx.now)
     if state.unclosed_in_part(id, score.part(number)) > 0 {
       fail error.conflict(
@@ -36,4 +38,37 @@ fn agree(
     state.record(tx, id, score, :agreed(Agreement { part: number }))
     http.json_of(200, views.score_view(state, id))
   })
+}
+
+fn release(caller: SignedIn<Text>, request: Request, id: Str) -> Response {
+  database.write(request, caller, (state, tx) => {
+    access.permit(state, tx, :release)
+    release_score(edit state, tx, id)
+    http.json_of(200, views.score_view(state, id))
+  })
+}
+
+// This reads the corrections themselves, and not the index that the code and the rules count by.
+spec fn is_fit_to_print(state: State, id: Str) -> Bool {
+  state.scores.row(id) is some(score)
+    and score.released is none
+    and (every part in score.parts { part.agreement is not none })
+    and every correction_id: Text {
+      if state.corrections.row((id, correction_id)) is some(found) { found.status is :closed }
+    }
+}
+
+fn release_score(edit state: State, tx: Tx, id: Str) {
+  claim succeeds == is_fit_to_print(old state, id)
+
+  var score = state.score_to_change(id)
+  if state.unclosed_in_score(id) > 0 {
+    fail error.conflict(
+      "the score has corrections that aren't closed",
+      code: "unclosed_corrections",
+    )
+  }
+
+  score.release(tx.user_id, tx.now)
+  state.record(tx, id, score, :released)
 }

@@ -1,5 +1,6 @@
+import tasks
 import server/scenarios
-import ./office { refusal, seen, with_office }
+import ./office { bar_edit, finding, refusal, seen, trio, with_office }
 
 with scenarios
 
@@ -52,5 +53,67 @@ test "nobody agrees a part that changed after they looked" {
     looked = o.revision()
     _ = o.edit_bars("insert", 11, 1)
     expect refusal(o.proofreader.post("{o.score}/parts/2/agree", seen(looked))) == "409 stale"
+  })
+}
+
+test "an editor releases a score once every part is agreed as it stands" {
+  with_office(o => {
+    other = o.editor.post("/scores", trio).text_at("id")
+    expect o.proofreader.post("/scores/{other}/corrections", finding(1, 1, 1)).status() == 201
+    for part in 1..=3 {
+      expect refusal(o.release()) == "409 parts_not_agreed"
+      _ = o.agree(part)
+    }
+
+    // Deleting a correction's bar doesn't get rid of it.
+    path = o.raise(2, 10, 10)
+    _ = o.edit_bars("delete", 10, 1)
+    expect refusal(o.release()) == "409 unclosed_corrections"
+    for step in ["resolve", "close"] { _ = o.step(path, step) }
+    expect refusal(o.release()) == "409 parts_not_agreed"
+
+    for part in 1..=3 { _ = o.agree(part) }
+    for client in [o.proofreader, o.engraver] {
+      expect refusal(client.post("{o.score}/release", "")) == "403 wrong_role"
+    }
+
+    expect o.release().text_at("released.by") == "ada"
+    expect o.editor.get("/scores").json_at("items.0.is_released") == "true"
+  })
+}
+
+test "nothing changes after a release" {
+  with_office(o => {
+    path = o.raise(1, 1, 1)
+    for step in ["resolve", "close"] { _ = o.step(path, step) }
+    for part in 1..=3 { _ = o.agree(part) }
+    printed = o.release()
+    for reply in [
+      o.release(),
+      o.agree(1),
+      o.step(path, "reopen"),
+      o.edit_bars("insert", 1, 1),
+      o.edit_bars("delete", 1, 1),
+      o.proofreader.post("{o.score}/corrections", finding(1, 1, 1)),
+    ] {
+      expect refusal(reply) == "409 released"
+    }
+
+    expect o.editor.get(o.score).body == printed.body
+  })
+}
+
+test "when a release races a correction and a new bar, it succeeds only if they don't" {
+  with_office(o => {
+    for part in 1..=3 { _ = o.agree(part) }
+    replies = simulate(only: [], () => tasks.map_index(3, i => match i {
+      0 => o.release()
+      1 => o.proofreader.post("{o.score}/corrections", finding(1, 5, 5))
+      else => o.engraver.post("{o.score}/bars/insert", bar_edit(1, 1, 1))
+    }))
+
+    was_changed = replies[1].status() == 201 or replies[2].status() == 200
+    expect replies[0].status() == if was_changed { 409 } else { 200 }
+    expect (o.editor.get(o.score).json_at("released") == "null") == was_changed
   })
 }

@@ -8,12 +8,16 @@ import ./history { Change, Creation, Event }
 import ./people { Person, Role }
 import ./score { Part, Score }
 
-// The corrections that aren't closed, by score id and staff.
-pub data CorrectionIndexes { unclosed_on_staff: store.Index<(Text, Int)> }
+// The corrections that aren't closed, by score id, and by that and their staff.
+pub data CorrectionIndexes {
+  unclosed: store.Index<Text>,
+  unclosed_on_staff: store.Index<(Text, Int)>,
+}
 
 pub CorrectionIndexes is store.Indexes<(Text, Text), Correction> {
   fn add_keys(edit self, key: (Text, Text), correction: Correction) {
     if correction.status is not :closed {
+      @unclosed.add(key.0)
       @unclosed_on_staff.add((key.0, correction.finding.staff))
     }
   }
@@ -58,6 +62,15 @@ pub fn State.score(self, id: Str) -> Score {
   @scores.get(id) else fail error.not_found("there is no such score")
 }
 
+pub fn State.score_to_change(self, id: Str) -> Score {
+  score = @score(id)
+  if score.released is not none {
+    fail error.conflict("the score has been released for printing", code: "released")
+  }
+
+  score
+}
+
 // The id has to be that of a score.
 pub fn State.bars_of(self, score_id: Str) -> Bars {
   @bars.get(score_id) else panic("every score has bars")
@@ -65,6 +78,10 @@ pub fn State.bars_of(self, score_id: Str) -> Bars {
 
 pub fn State.correction(self, score_id: Str, id: Str) -> Correction {
   @corrections.get((score_id, id)) else fail error.not_found("there is no such correction")
+}
+
+pub fn State.unclosed_in_score(self, id: Str) -> Int {
+  @corrections.count_by(it => it.unclosed, id)
 }
 
 pub fn State.unclosed_in_part(self, score_id: Str, part: Part) -> Int {
@@ -221,5 +238,31 @@ pub State is saved_state.Stored {
     kept_changes_cancel =
       tx.keeps_rule("a change cancels the agreement on every part that it touches", changes_cancel)
     proved require kept_changes_cancel
+
+    editors_release = scores.all_new_values(
+      before.scores,
+      score => score.released,
+      stamp => stamp is none or role == :editor,
+    )
+    kept_editors_release = tx.keeps_rule("only an editor releases a score", editors_release)
+    proved require kept_editors_release
+
+    released_when_ready = scores.all_changes(before.scores, (id, _, now) => {
+      score = now else return true
+      score.released is none
+        or (score.parts.all(part => part.agreement is not none)
+          and after.unclosed_in_score(id) == 0)
+    })
+
+    kept_released_when_ready = tx.keeps_rule(
+      "a released score has every part agreed and every correction closed",
+      released_when_ready,
+    )
+    proved require kept_released_when_ready
+
+    // This covers its bars and corrections too, since a change to those has to make a revision.
+    release_is_final = scores.all_old_rows(before.scores, score => score.released is none)
+    kept_release_is_final = tx.keeps_rule("a released score never changes", release_is_final)
+    proved require kept_release_is_final
   }
 }

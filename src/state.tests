@@ -178,3 +178,35 @@ test "a change cancels the agreement on every part that it touches" {
     revise(edit state, "pia", score => score.parts[0].changed_in = 3)
   })
 }
+
+fn with_agreed_duet() -> State {
+  var state = with_duet()
+  revise(edit state, "pia", score => for edit part in score.parts { part.agreement = signed })
+  state
+}
+
+fn rule_against_release(before: State, user_id: Str) -> Text {
+  rule_against_revision(before, user_id, score => score.released = signed)
+}
+
+test "only an editor releases a score" {
+  expect rule_against_release(with_agreed_duet(), "edda") == ""
+  expect rule_against_release(with_agreed_duet(), each("pia", "eno"))
+    == "only an editor releases a score"
+}
+
+test "a released score has every part agreed and every correction closed" {
+  rule = "a released score has every part agreed and every correction closed"
+  expect rule_against_release(with_duet(), "edda") == rule
+
+  var unfinished = with_agreed_duet()
+  unfinished.corrections.insert(("s", "c"), slip(each(:open, :resolved)))
+  expect rule_against_release(unfinished, "edda") == rule
+}
+
+test "a released score never changes" {
+  var printed = with_agreed_duet()
+  revise(edit printed, "edda", score => score.released = signed)
+  expect rule_against_revision(printed, "edda", score => score.released = none)
+    == "a released score never changes"
+}

@@ -34,6 +34,7 @@ pub data ScoreView {
   bars: Int,
   staves: List<StaffView>,
   parts: List<PartView>,
+  released: StampView?,
 }
 
 pub ScoreView is Json { writes_null = true }
@@ -59,6 +60,7 @@ pub fn score_view(state: State, id: Str) -> ScoreView {
     bars: state.bars_of(id).count(),
     staves,
     parts,
+    released: score.released.map(stamp => stamp_view(state, stamp)),
   }
 }
 

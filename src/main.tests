@@ -1,0 +1,95 @@
+// Tests of the whole service: who can reach it, odd requests, and crashes.
+import json
+import tasks
+import server/access_test { Customer }
+import server/request_search
+import server/scenarios { Reply, as_user }
+import ./office { Office, bar_edit, finding, hire, signed_in, trio, with_office, with_server }
+
+with scenarios
+
+// Everyone here works for one publisher, so a "customer" is just a team with two scores. One is
+// taken through every step to its release, and the other is left with work in each state.
+fn set_up_team(name: Str) -> Customer {
+  admin = signed_in("ada")
+  editor = hire(admin, "{name}-editor", "editor")
+  proofreader = hire(admin, "{name}-proofreader", "proofreader")
+  engraver = hire(admin, "{name}-engraver", "engraver")
+  for is_finished in [true, false] {
+    id = editor.post("/scores", trio.replace("Trio", "Trio for {name}")).text_at("id")
+    o = Office { editor, proofreader, engraver, score: "/scores/{id}" }
+    path = o.raise(2, 4, 6)
+    for kind in ["insert", "delete"] { _ = o.edit_bars(kind, 5, 1) }
+    for step in ["resolve", "reopen", "resolve", "close"] { _ = o.step(path, step) }
+    for part in 1..=3 { _ = o.agree(part) }
+    if is_finished { _ = o.release() } else { _ = o.raise(1, 1, 1) }
+  }
+
+  password = "{name}-editor password"
+  renewed = editor.post(
+    "/me/password",
+    json.object().put("old_password", password).put("password", password).finish(),
+  )
+  Customer {
+    people: [as_user("{name}-editor").with_login(renewed), proofreader, engraver],
+    staff: [admin],
+    staff_only: ["POST /people", "DELETE /people/:id"],
+    refused: [
+      (
+        engraver,
+        "POST /scores/* except /scores/:id/bars/* /scores/:id/corrections/:correction_id/:step",
+      ),
+      (proofreader, "POST /scores /scores/:id/bars/* /scores/:id/release"),
+      (editor, "POST /scores/* except /scores /scores/:id/release"),
+    ],
+  }
+}
+
+test "no route lets in a stranger, or someone in the wrong role" {
+  set_time_limit(5m)
+  access_test.run(with_server, set_up_team, [:shared("/*")])
+}
+
+// This sends thousands of generated requests, and fails if one panics or gets a 500.
+test "no sequence of requests breaks a rule" (seed: request_search.Seed) {
+  set_time_limit(5m)
+  request_search.run(with_server, seed, set_up_team)
+}
+
+fn insert_bars(o: Office) -> Reply {
+  o.engraver.with_header("idempotency-key", "bars").post("{o.score}/bars/insert", bar_edit(5, 2, 3))
+}
+
+// This runs many times, with a crash, a power loss, a full disk or a failed sync at each write.
+test "whatever fails, an insertion is saved whole or not at all, and a retry doesn't repeat it" {
+  with_office(o => {
+    path = o.raise(1, 4, 6)
+    _ = o.agree(3)
+    reply = simulate(() => insert_bars(o))
+    is_saved = o.editor.get(o.score).int_at("bars") == 12
+    if reply.end is :status(200) { expect is_saved }
+    expect o.agreed().is_empty() == is_saved
+    expect o.editor.get("{o.score}/history").int_at("items.size") == if is_saved { 4 } else { 3 }
+
+    expect insert_bars(o).int_at("bars") == 12
+    expect o.editor.get(path).json_at("bars") == `[{"first":4,"last":4},{"first":7,"last":8}]`
+  })
+}
+
+fn raise_once(o: Office, staff: Int) -> Reply {
+  o.proofreader.with_header("idempotency-key", "staff-{staff}")
+    .post("{o.score}/corrections", finding(staff, 1, 1))
+}
+
+test "whatever fails, corrections that are raised together are each kept once" {
+  with_office(o => {
+    replies = simulate(() => tasks.map_index(3, i => raise_once(o, i + 1)))
+    saved = o.editor.get("{o.score}/corrections")
+    for reply in replies {
+      if reply.end is :status(201) { expect saved.contains(reply.text_at("id")) }
+    }
+
+    expect tasks.map_index(3, i => raise_once(o, i + 1)).all(reply => reply.status() == 201)
+    expect o.editor.get("{o.score}/corrections").int_at("items.size") == 3 and o.revision() == 4
+  })
+}

@@ -1,26 +1,20 @@
 // Compares the server with the same job done on paper. There a correction is a pencil mark on each
 // of its bars, so it can't come adrift. This uses none of the server's own code.
+import random
 import server/scenarios { Reply }
 import ./office { Office, bar_edit, finding, seen, with_office }
 
 type Who = proofreader | engraver | editor
-type Bar = Int where 1 <= it <= 12
-type Count = Int where 1 <= it <= 3
-type OneOfThree = Int where 1 <= it <= 3
-type Pick = Int where 0 <= it <= 3
 
 type Job =
-  | raise(OneOfThree, Bar, Count)
-  | resolve(Pick)
-  | close(Pick)
-  | reopen(Pick)
-  | insert(Bar, Count)
-  | delete(Bar, Count)
-  | agree(OneOfThree)
+  | raise(staff: Int, first: Int, count: Int)
+  | resolve(mark: Int)
+  | close(mark: Int)
+  | reopen(mark: Int)
+  | insert(at: Int, count: Int)
+  | delete(at: Int, count: Int)
+  | agree(part: Int)
   | release
-
-// Chance alone would seldom send a job to the right person, or get as far as a release.
-type Move = properly(Job) | by_anyone(Who, Job) | finish_part(OneOfThree) | finish_all
 
 fn owner_of(job: Job) -> Who {
   match job {
@@ -117,16 +111,26 @@ fn send(o: Office, who: Who, job: Job, revision: Int, ids: [Text]) -> Reply {
   client.post("{o.score}/{path}", body)
 }
 
-fn jobs_to_finish(paper: Paper, parts: [OneOfThree]) -> List<Job> {
-  var jobs = List<Job>()
-  for at, mark in paper.marks {
-    if Pick.of(at) is some(pick) and parts.any(part => parts_with(mark.staff).has(part)) {
-      jobs.push(:resolve(pick))
-      jobs.push(:close(pick))
-    }
+// Its bars and its correction are sometimes just past the last that there are.
+fn any_job(edit rng: random.Rng, paper: Paper) -> Job {
+  (at, count) = (1 + rng.below(paper.bars.size + 2), 1 + rng.below(4))
+  (mark, one_of_three) = (rng.below(paper.marks.size + 1), 1 + rng.below(3))
+  match rng.below(12) {
+    0 => :raise(one_of_three, at, count)
+    1 | 2 => :resolve(mark)
+    3 | 4 => :close(mark)
+    5 => :reopen(mark)
+    6 => :insert(at, count)
+    7 => :delete(at, count)
+    8 => :release
+    else => :agree(one_of_three)
   }
+}
 
-  for part in parts { jobs.push(:agree(part)) }
+fn jobs_to_finish(paper: Paper) -> List<Job> {
+  var jobs = List<Job>()
+  for mark in 0..paper.marks.size { jobs.extend([Job.resolve(mark), :close(mark)]) }
+  for part in 1..=3 { jobs.extend([Job.agree(part), :release]) }
   jobs
 }
 
@@ -155,30 +159,37 @@ fn expect_alike(o: Office, paper: Paper) {
   }
 }
 
-test "the server agrees with pencil and paper" (moves: List<Move>) with scenarios {
+fn do_on_both(o: Office, edit paper: Paper, edit ids: List<Text>, who: Who, job: Job) {
+  reply = send(o, who, job, paper.changes, ids)
+  if paper.attempt(who, job) {
+    expect reply.status() == if job is :raise(_, _, _) { 201 } else { 200 }
+    if job is :raise(_, _, _) { ids.push(reply.text_at("id")) }
+    paper.changes += 1
+  } else {
+    expect reply.status() is 400 | 403 | 404 | 409
+  }
+
+  expect_alike(o, paper)
+}
+
+// It uses seeds, since generated lists of jobs are too few and too short to get anywhere.
+test "the server agrees with pencil and paper" with scenarios {
   set_time_limit(120s)
+  var rng = random.new(each(0..12))
   with_office(o => {
     var paper = Paper {}, ids = List<Text>()
-    for move in moves {
-      jobs: List<Job> = match move {
-        :properly(job) | :by_anyone(_, job) => [job]
-        :finish_part(part) => jobs_to_finish(paper, [part])
-        :finish_all => jobs_to_finish(paper, [1, 2, 3])
-      }
+    for _ in 0..120 {
+      job = any_job(edit rng, paper)
+      who = if rng.below(6) == 0 { Who.all[rng.below(3)] } else { owner_of(job) }
+      do_on_both(o, edit paper, edit ids, who, job)
+    }
 
-      for job in jobs {
-        who = if move is :by_anyone(someone, _) { someone } else { owner_of(job) }
-        reply = send(o, who, job, paper.changes, ids)
-        if paper.attempt(who, job) {
-          expect reply.status() == if job is :raise(_, _, _) { 201 } else { 200 }
-          if job is :raise(_, _, _) { ids.push(reply.text_at("id")) }
-          paper.changes += 1
-        } else {
-          expect 400 <= reply.status() <= 409
-        }
-      }
+    for job in jobs_to_finish(paper) { do_on_both(o, edit paper, edit ids, owner_of(job), job) }
+    expect paper.is_released
 
-      expect_alike(o, paper)
+    for _ in 0..10 {
+      job = any_job(edit rng, paper)
+      do_on_both(o, edit paper, edit ids, owner_of(job), job)
     }
   })
 }

@@ -116,6 +116,21 @@ fn is_touched(score: Score, part: Part) -> Bool {
   part.agreement is none and part.changed_in == score.revision
 }
 
+// What the claims in bars.stet take for granted: bars have their own ids, and each correction's
+// anchor came from its own score's bars.
+spec fn State.has_sound_anchors(self) -> Bool {
+  (every id: Text {
+    if @bars.row(id) is some(bars) { bars.is_sound() }
+  })
+    and every key: (Text, Text) {
+      if @corrections.row(key) is some(correction) {
+        @bars.row(key.0) is some(bars) and bars.knows(correction.finding.anchor)
+      }
+    }
+}
+
+pub proof fn new_state_has_sound_anchors() { claim State {}.has_sound_anchors() }
+
 pub State is saved_state.Stored {
   keeps_members = true
 
@@ -264,5 +279,9 @@ pub State is saved_state.Stored {
     release_is_final = scores.all_old_rows(before.scores, score => score.released is none)
     kept_release_is_final = tx.keeps_rule("a released score never changes", release_is_final)
     proved require kept_release_is_final
+
+    if not tx.skips_proof {
+      proved require if before.has_sound_anchors() { after.has_sound_anchors() }
+    }
   }
 }

@@ -61,6 +61,7 @@ test "someone who is dismissed can't get back in" {
     invited = office.invite(ada, "eno", "engraver")
     expect ada.delete("/people/{invited.text_at("id")}").status() == 204
     expect office.join("eno", invited.text_at("code")).status() == 403
+    expect office.invite(ada, "eno", "engraver").status() == 409
 
     expect ada.delete("/people/{ada.get("/me").text_at("id")}").status() == 403
     expect ada.delete("/people/nobody").status() == 404

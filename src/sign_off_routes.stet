@@ -60,6 +60,7 @@ spec fn is_fit_to_print(state: State, id: Str) -> Bool {
 
 fn release_score(edit state: State, tx: Tx, id: Str) {
   claim succeeds == is_fit_to_print(old state, id)
+  claim if succeeds { state.scores.row(id)?.released is not none }
 
   var score = state.score_to_change(id)
   if state.unclosed_in_score(id) > 0 {

@@ -214,6 +214,19 @@ pub State is saved_state.Stored {
       tx.keeps_rule("a score knows when its bars last changed", renumbering_is_noted)
     proved require kept_renumbering_is_noted
 
+    changes_are_remembered = scores.all_changes(before.scores, (_, old_score, new_score) => {
+      was = old_score else return true
+      now = new_score else return false
+      (now.renumbered_in == now.revision or now.renumbered_in == was.renumbered_in)
+        and every at, part in now.parts {
+          part.changed_in == now.revision or part.changed_in == was.parts.get(at)?.changed_in
+        }
+    })
+
+    kept_changes_are_remembered =
+      tx.keeps_rule("a score never forgets when its bars or a part changed", changes_are_remembered)
+    proved require kept_changes_are_remembered
+
     outlines_stay = scores.all_changes(before.scores, (_, old_score, new_score) => {
       was = old_score else return true
       now = new_score else return false

@@ -210,3 +210,11 @@ test "a released score never changes" {
   expect rule_against_revision(printed, "edda", score => score.released = none)
     == "a released score never changes"
 }
+
+test "a score never forgets when its bars or a part changed" {
+  rule = "a score never forgets when its bars or a part changed"
+  var renumbered = with_duet()
+  revise(edit renumbered, "eno", note_new_bar)
+  expect rule_against_revision(renumbered, "pia", score => score.renumbered_in = 1) == rule
+  expect rule_against_revision(renumbered, "pia", score => score.parts[1].changed_in = 1) == rule
+}

@@ -18,3 +18,18 @@
 6. Only proofreaders raise, close, reopen and agree. Only engravers resolve and change bars. Only
    editors create and release.
 7. Every change to a score is in its history for good, and a released score never changes.
+
+## Other rules
+- Every staff has to be in a part, and parts may share a staff. A score's title, staves and parts
+  are fixed when it's created, and a score can't be deleted.
+- A score always keeps at least one bar.
+- A resolved or a closed correction can be reopened, by any proofreader. Closed ones follow their
+  bars too, so they're in the right place when that happens.
+- Bars that are inserted where others were deleted are new music, and inherit no corrections.
+- One proofreader's agreement is enough, and agreeing a part that's already agreed is refused.
+- An invitation works once, within a week. Inviting the same name to the same role replaces it.
+- Dismissing someone ends their sessions for good. Their work, including their agreements, stands.
+  An admin can't be dismissed.
+- A name is never used again. Someone who forgets their password or changes jobs is dismissed, and
+  invited under a new name. The admin can't set anyone's password.
+- The staff are trusted not to fill the server, so there's no quota on scores or corrections.

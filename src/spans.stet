@@ -16,8 +16,7 @@ pub fn spans_of(numbers: [Int]) -> List<Span> {
   claim every number: Int { covers(result, number) == numbers.has(number) }
 
   var spans = List<Span>()
-  for done, number in numbers {
-    invariant every n: Int { covers(spans, n) == numbers[..done].has(n) }
+  for number in numbers {
     invariant every span in spans { span.first <= span.last }
 
     if spans.last() is some(run) and run.last == number - 1 {

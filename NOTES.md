@@ -27,6 +27,8 @@
   bars too, so they're in the right place when that happens.
 - Bars that are inserted where others were deleted are new music, and inherit no corrections.
 - One proofreader's agreement is enough, and agreeing a part that's already agreed is refused.
+- A request with several faults is refused for the first of these: the wrong role, a released score,
+  no such correction or part, the revision that it names, and then what it asks for.
 - An invitation works once, within a week. Inviting the same name to the same role replaces it.
 - Dismissing someone ends their sessions for good. Their work, including their agreements, stands.
   An admin can't be dismissed.

@@ -1,10 +1,19 @@
 // Compares the server with the same job done on paper. There a correction is a pencil mark on each
 // of its bars, so it can't come adrift. This uses none of the server's own code.
+import json
 import random
-import server/scenarios { Reply }
-import ./office { Office, bar_edit, finding, refusal, seen, with_office }
+import server/scenarios { Reply, TestClient, kill, start }
+import ./office { bar_edit, finding, hire, refusal, seen, signed_in, trio, with_server }
 
-type Who = proofreader | engraver | editor
+// There are two people in each role, so that work can't be put down to the wrong one unnoticed.
+table Who | role: Str {
+  ada     | "editor"
+  ed      | "editor"
+  pia     | "proofreader"
+  pat     | "proofreader"
+  eno     | "engraver"
+  eve     | "engraver"
+}
 
 type Job =
   | raise(staff: Int, first: Int, count: Int)
@@ -16,11 +25,11 @@ type Job =
   | agree(part: Int)
   | release
 
-fn owner_of(job: Job) -> Who {
+fn owners_of(job: Job) -> List<Who> {
   match job {
-    :raise(_, _, _) | :close(_) | :reopen(_) | :agree(_) => :proofreader
-    :resolve(_) | :insert(_, _) | :delete(_, _) => :engraver
-    :release => :editor
+    :raise(_, _, _) | :close(_) | :reopen(_) | :agree(_) => [:pia, :pat]
+    :resolve(_) | :insert(_, _) | :delete(_, _) => [:eno, :eve]
+    :release => [:ada, :ed]
   }
 }
 
@@ -30,19 +39,21 @@ fn parts_with(staff: Int) -> List<Int> {
 }
 
 // `seen` is the revision that its sender says that they were reading.
-data Order { who: Who, job: Job, seen: Int }
+data Order { score: Int, who: Who, job: Job, seen: Int }
 
-data Mark { staff: Int, size: Int, status: Text = "open" }
+data Mark { staff: Int, size: Int, raised_in: Int, status: Text = "open" }
 
-// What one revision touched.
-data Entry { moved_bars: Bool = false, marks: List<Int> = [], parts: List<Int> = [] }
+data Touched { bars: Bool = false, marks: List<Int> = [], parts: List<Int> = [] }
+
+// One revision. The first has no job, since it created the score.
+data Entry { who: Who, job: Job? = none, touched: Touched = Touched {}, canceled: List<Int> = [] }
 
 data Paper {
   bars: List<List<Int>> = List.filled_by(10, _ => List<Int>()),  // the marks on each
   marks: List<Mark> = [],
-  agreed: Set<Int> = Set(),
-  is_released: Bool = false,
-  log: List<Entry> = [Entry {}],
+  agreed_in: Map<Int, Int> = Map(),  // a revision, by part
+  released_in: Int? = none,
+  log: List<Entry> = [Entry { who: :ed }],
 }
 
 data Refused { reason: Text }
@@ -51,98 +62,95 @@ fn refuse_if(condition: Bool, reason: Str) {
   if condition { fail Refused { reason } }
 }
 
-fn Paper.check_log(self, seen: Int, is_in_the_way: fn(Entry) -> Bool) {
+fn Paper.check_log(self, seen: Int, is_in_the_way: fn(Touched) -> Bool) {
   refuse_if(seen > @log.size, "400 no_such_revision")
-  refuse_if(@log[seen..].any(is_in_the_way), "409 stale")
+  refuse_if(@log[seen..].any(entry => is_in_the_way(entry.touched)), "409 stale")
 }
 
-fn Paper.is_clean(self, part: Int) -> Bool {
-  @marks.all(mark => mark.status == "closed" or not parts_with(mark.staff).has(part))
+fn Paper.unclosed_in(self, part: Int) -> Int {
+  @marks.count(mark => mark.status != "closed" and parts_with(mark.staff).has(part))
 }
 
-fn Paper.restamp(edit self, pick: Int, seen: Int, from: [Str], to: Str) -> Entry {
+fn Paper.restamp(edit self, pick: Int, seen: Int, from: [Str], to: Str) -> Touched {
   refuse_if(pick >= @marks.size, "404 not_found")
-  @check_log(seen, entry => entry.marks.has(pick))
+  @check_log(seen, touched => touched.marks.has(pick))
   refuse_if(not from.has(@marks[pick].status), "409 wrong_status")
   @marks[pick].status = to
-  Entry { marks: [pick], parts: parts_with(@marks[pick].staff) }
+  Touched { marks: [pick], parts: parts_with(@marks[pick].staff) }
 }
 
-fn Paper.do_job(edit self, job: Job, seen: Int) -> Entry {
+fn Paper.do_job(edit self, job: Job, seen: Int) -> Touched {
   match job {
     :raise(staff, first, count) => {
-      @check_log(seen, entry => entry.moved_bars)
+      @check_log(seen, touched => touched.bars)
       refuse_if(staff > 3, "400 no_such_staff")
       refuse_if(first + count - 1 > @bars.size, "400 no_such_bars")
       mark = @marks.size
       for at in first - 1..first - 1 + count { @bars[at].push(mark) }
-      @marks.push(Mark { staff, size: count })
-      Entry { marks: [mark], parts: parts_with(staff) }
+      @marks.push(Mark { staff, size: count, raised_in: @log.size + 1 })
+      Touched { marks: [mark], parts: parts_with(staff) }
     }
     :resolve(pick) => @restamp(pick, seen, ["open"], "resolved")
     :close(pick) => @restamp(pick, seen, ["resolved"], "closed")
     :reopen(pick) => @restamp(pick, seen, ["resolved", "closed"], "open")
     :insert(at, count) => {
-      @check_log(seen, entry => entry.moved_bars)
+      @check_log(seen, touched => touched.bars)
       refuse_if(at > @bars.size + 1, "400 no_such_bars")
       for _ in 0..count { @bars.insert(at - 1, []) }
-      Entry { moved_bars: true, parts: [1, 2, 3] }
+      Touched { bars: true, parts: [1, 2, 3] }
     }
     :delete(at, count) => {
-      @check_log(seen, entry => entry.moved_bars)
+      @check_log(seen, touched => touched.bars)
       refuse_if(at + count - 1 > @bars.size, "400 no_such_bars")
       refuse_if(count == @bars.size, "409 no_bars_left")
       for _ in 0..count { _ = @bars.remove(at - 1) }
-      Entry { moved_bars: true, parts: [1, 2, 3] }
+      Touched { bars: true, parts: [1, 2, 3] }
     }
     :agree(part) => {
       refuse_if(part > 3, "404 not_found")
-      @check_log(seen, entry => entry.parts.has(part))
-      refuse_if(@agreed.has(part), "409 already_agreed")
-      refuse_if(not @is_clean(part), "409 unclosed_corrections")
-      _ = @agreed.add(part)
-      Entry {}
+      @check_log(seen, touched => touched.parts.has(part))
+      refuse_if(@agreed_in.has(part), "409 already_agreed")
+      refuse_if(@unclosed_in(part) > 0, "409 unclosed_corrections")
+      @agreed_in[part] = @log.size + 1
+      Touched {}
     }
     :release => {
       refuse_if(@marks.any(mark => mark.status != "closed"), "409 unclosed_corrections")
-      refuse_if(@agreed.size < 3, "409 parts_not_agreed")
-      @is_released = true
-      Entry {}
+      refuse_if(@agreed_in.size < 3, "409 parts_not_agreed")
+      @released_in = @log.size + 1
+      Touched {}
     }
   }
 }
 
 // Returns the status that the order should get, with its code if that's a refusal.
 fn Paper.attempt(edit self, order: Order) -> Text {
-  if order.who != owner_of(order.job) { return "403 wrong_role" }
-  if @is_released { return "409 released" }
-  entry = @do_job(order.job, order.seen) catch refused { return refused.reason }
-  @agreed.retain(part => not entry.parts.has(part))
-  @log.push(entry)
+  if not owners_of(order.job).has(order.who) { return "403 wrong_role" }
+  if @released_in is not none { return "409 released" }
+  touched = @do_job(order.job, order.seen) catch refused { return refused.reason }
+  canceled = touched.parts.filter(part => @agreed_in.has(part))
+  @agreed_in.retain((part, _) => not canceled.has(part))
+  @log.push(Entry { who: order.who, job: order.job, touched, canceled })
   if order.job is :raise(_, _, _) { "201" } else { "200" }
 }
 
-fn send(o: Office, order: Order, ids: [Text]) -> Reply {
-  Order { who, job, seen: revision } = order
-  client = match who {
-    :proofreader => o.proofreader
-    :engraver => o.engraver
-    :editor => o.editor
-  }
+// A score on the server, and the ids of its corrections in the order that they were raised.
+data Remote { path: Text, ids: List<Text> = [] }
 
+fn Remote.send(self, client: TestClient, job: Job, revision: Int) -> Reply {
   (path, body) = match job {
     :raise(staff, first, count) =>
       ("corrections", finding(staff, first, first + count - 1, revision))
-    :resolve(pick) => ("corrections/{ids.get(pick) else "none"}/resolve", seen(revision))
-    :close(pick) => ("corrections/{ids.get(pick) else "none"}/close", seen(revision))
-    :reopen(pick) => ("corrections/{ids.get(pick) else "none"}/reopen", seen(revision))
+    :resolve(pick) => ("corrections/{@ids.get(pick) else "none"}/resolve", seen(revision))
+    :close(pick) => ("corrections/{@ids.get(pick) else "none"}/close", seen(revision))
+    :reopen(pick) => ("corrections/{@ids.get(pick) else "none"}/reopen", seen(revision))
     :insert(at, count) => ("bars/insert", bar_edit(at, count, revision))
     :delete(at, count) => ("bars/delete", bar_edit(at, count, revision))
     :agree(part) => ("parts/{part}/agree", seen(revision))
     :release => ("release", "")
   }
 
-  client.post("{o.score}/{path}", body)
+  client.post("{@path}/{path}", body)
 }
 
 // Its bars, staff, part or correction are sometimes just past the last that there are.
@@ -163,11 +171,13 @@ fn any_job(edit rng: random.Rng, paper: Paper) -> Job {
 }
 
 // Half of them name the latest revision. The rest name one from a little before to just after it.
-fn any_order(edit rng: random.Rng, paper: Paper) -> Order {
+fn any_order(edit rng: random.Rng, papers: [Paper]) -> Order {
+  score = rng.below(papers.size)
+  paper = papers[score]
   job = any_job(edit rng, paper)
-  who = if rng.below(6) == 0 { Who.all[rng.below(3)] } else { owner_of(job) }
+  who = if rng.below(6) == 0 { Who.all[rng.below(6)] } else { owners_of(job)[rng.below(2)] }
   lag = if rng.below(2) == 0 { 0 } else { rng.below(7) - 1 }
-  Order { who, job, seen: max(paper.log.size - lag, 1) }
+  Order { score, who, job, seen: max(paper.log.size - lag, 1) }
 }
 
 fn jobs_to_finish(paper: Paper) -> List<Job> {
@@ -179,34 +189,50 @@ fn jobs_to_finish(paper: Paper) -> List<Job> {
 
 const seeds = 12
 
-// Works on a score at random, takes it to its release, and then tries to change it. It uses a seed,
-// since generated lists of orders are too few and too short to get anywhere.
+fn two_papers() -> List<Paper> { [Paper {}, Paper {}] }
+
+// Works on two scores at random, releases one, goes on with both, and releases the other. It uses
+// a seed, since generated lists of orders are too few and too short to get anywhere.
 fn session(seed: Int) -> List<Order> {
-  var rng = random.new(seed), paper = Paper {}, orders = List<Order>()
-  for _ in 0..160 {
-    order = any_order(edit rng, paper)
-    _ = paper.attempt(order)
-    orders.push(order)
+  var rng = random.new(seed), papers = two_papers(), orders = List<Order>()
+  for score, length in [280, 40] {
+    for _ in 0..length {
+      order = any_order(edit rng, papers)
+      _ = papers[order.score].attempt(order)
+      orders.push(order)
+    }
+
+    for job in jobs_to_finish(papers[score]) {
+      order = Order { score, who: owners_of(job)[rng.below(2)], job, seen: papers[score].log.size }
+      _ = papers[score].attempt(order)
+      orders.push(order)
+    }
+
+    expect papers[score].released_in is not none
   }
 
-  for job in jobs_to_finish(paper) {
-    order = Order { who: owner_of(job), job, seen: paper.log.size }
-    _ = paper.attempt(order)
-    orders.push(order)
-  }
-
-  expect paper.is_released
-  for _ in 0..10 { orders.push(any_order(edit rng, paper)) }
   orders
 }
 
-fn expect_alike(o: Office, paper: Paper) {
-  shown = o.editor.get(o.score)
-  expect shown.int_at("bars") == paper.bars.size and shown.int_at("revision") == paper.log.size
-  expect (shown.json_at("released") != "null") == paper.is_released
-  expect Set.of(o.agreed()) == paper.agreed
+fn Paper.expect_stamp(self, shown: Reply, path: Str, revision: Int?) {
+  if revision is some(number) {
+    expect shown.int_at("{path}.revision") == number
+    expect shown.text_at("{path}.by") == @log[number - 1].who.name
+  } else {
+    expect shown.json_at(path) == "null"
+  }
+}
 
-  listed = o.editor.get("{o.score}/corrections?limit=200")
+fn expect_alike(reader: TestClient, remote: Remote, paper: Paper) {
+  shown = reader.get(remote.path)
+  expect shown.int_at("bars") == paper.bars.size and shown.int_at("revision") == paper.log.size
+  paper.expect_stamp(shown, "released", paper.released_in)
+  for part in 1..=3 {
+    paper.expect_stamp(shown, "parts.{part - 1}.agreed", paper.agreed_in.get(part))
+    expect shown.int_at("parts.{part - 1}.unclosed_corrections") == paper.unclosed_in(part)
+  }
+
+  listed = reader.get("{remote.path}/corrections?limit=200")
   expect listed.int_at("items.size") == paper.marks.size
   for at, mark in paper.marks {
     var marked = List<Int>(), pointed_at = List<Int>()
@@ -222,20 +248,88 @@ fn expect_alike(o: Office, paper: Paper) {
     expect pointed_at == marked
     expect listed.int_at("items.{at}.deleted_bars") == mark.size - marked.size
     expect listed.text_at("items.{at}.status") == mark.status
+    expect listed.int_at("items.{at}.staff") == mark.staff
+    paper.expect_stamp(listed, "items.{at}.raised", mark.raised_in)
+  }
+}
+
+fn with_span(take object: json.Writer, first: Int, count: Int) -> json.Writer {
+  object.put("first", first).put("last", first + count - 1)
+}
+
+// The `change` that the history should show.
+fn Entry.told(self, ids: [Text]) -> Text {
+  of_type = json.object()
+  job = @job else return of_type.put("type", "created").put("bars", 10).finish()
+  told = match job {
+    :raise(staff, first, count) => of_type
+      .put("type", "raised")
+      .put("correction", ids[@touched.marks[0]])
+      .put("staff", staff)
+      .object("bars", with_span(json.object(), first, count))
+    :resolve(pick) => of_type.put("type", "resolved").put("correction", ids[pick])
+    :close(pick) => of_type.put("type", "closed").put("correction", ids[pick])
+    :reopen(pick) => of_type.put("type", "reopened").put("correction", ids[pick])
+    :insert(at, count) => with_span(of_type.put("type", "bars_inserted"), at, count)
+    :delete(at, count) => with_span(of_type.put("type", "bars_deleted"), at, count)
+    :agree(part) => of_type.put("type", "agreed").put("part", part)
+    :release => of_type.put("type", "released")
+  }
+
+  told.finish()
+}
+
+// Reads a history in short pages, and expects it to have just these revisions.
+fn expect_history(reader: TestClient, path: Str, paper: Paper, ids: [Text], revisions: [Int]) {
+  var from = ""
+  for chunk in revisions.chunks(7) {
+    page = reader.get("{path}/history?limit=7&from={from}")
+    expect page.int_at("items.size") == chunk.size
+    for at, revision in chunk {
+      entry = paper.log[revision - 1]
+      paper.expect_stamp(page, "items.{at}", revision)
+      expect page.json_at("items.{at}.change") == entry.told(ids)
+      expect page.json_at("items.{at}.canceled_agreements") == json.encode(entry.canceled)
+    }
+
+    expect (page.json_at("next") == "null") == (chunk.last() == revisions.last())
+    if page.json_at("next") != "null" { from = page.text_at("next") }
+  }
+}
+
+fn expect_histories(reader: TestClient, remote: Remote, paper: Paper) {
+  revisions = List.filled_by(paper.log.size, at => at + 1)
+  expect_history(reader, remote.path, paper, remote.ids, revisions)
+  for mark, id in remote.ids {
+    own = revisions.filter(revision => paper.log[revision - 1].touched.marks.has(mark))
+    expect_history(reader, "{remote.path}/corrections/{id}", paper, remote.ids, own)
   }
 }
 
 test "the server agrees with pencil and paper" with scenarios {
   set_time_limit(120s)
   orders = session(each(0..seeds))
-  with_office(o => {
-    var paper = Paper {}, ids = List<Text>()
+  with_server(() => {
+    admin = signed_in("ada")
+    clients = Who.all.map(who => if who == :ada { admin } else { hire(admin, who.name, who.role) })
+    var papers = two_papers()
+    var remotes = papers.map(_ => Remote {
+      path: "/scores/{clients[Int(Who.ed)].post("/scores", trio).text_at("id")}",
+    })
+
     for order in orders {
-      reply = send(o, order, ids)
+      reply = remotes[order.score].send(clients[Int(order.who)], order.job, order.seen)
       outcome = if reply.status() < 300 { "{reply.status()}" } else { refusal(reply) }
-      expect outcome == paper.attempt(order)
-      if reply.status() == 201 { ids.push(reply.text_at("id")) }
-      expect_alike(o, paper)
+      expect outcome == papers[order.score].attempt(order)
+      if reply.status() == 201 { remotes[order.score].ids.push(reply.text_at("id")) }
+      for at, paper in papers { expect_alike(admin, remotes[at], paper) }
+    }
+
+    kill()
+    start([])
+    for at, paper in papers {
+      expect_alike(admin, remotes[at], paper)
+      expect_histories(admin, remotes[at], paper)
     }
   })
 }
@@ -244,8 +338,9 @@ test "the server agrees with pencil and paper" with scenarios {
 test "the sessions meet every refusal, and each kind of job is both late and too late" {
   var outcomes = Set<Text>(), late = Set<Text>(), too_late = Set<Text>()
   for seed in 0..seeds {
-    var paper = Paper {}
+    var papers = two_papers()
     for order in session(seed) {
+      edit paper = papers[order.score]
       is_late = order.seen < paper.log.size and order.job is not :release
       kind = "{order.job}".cut('(').0
       outcome = paper.attempt(order)

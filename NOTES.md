@@ -7,6 +7,9 @@
   close it "then", so no. An engraver resolves one that was raised by mistake, with a note.
 - **Can one person have two roles?** Not here, and a role never changes, or an engraver could close
   a correction by changing hats.
+- **Has a correction changed when its bars are edited?** SPEC.md doesn't say. Here it has if any of
+  its own bars were deleted, since the fix that the proofreader checked may have gone with them. It
+  hasn't if bars were inserted, even among its own, since it still points at the same music.
 
 ## Rules that must always hold
 1. A correction keeps pointing at the music that it was pinned to, whatever bars are inserted or
@@ -14,7 +17,8 @@
 2. An engraver never closes a correction, not even by deleting its bars.
 3. A score is never released unless every part is agreed and every correction is closed.
 4. A change cancels the agreement on every part that it touches, and on no other.
-5. Nobody pins a correction to bars, or agrees a part, that changed after they looked.
+5. Nobody pins a correction or edits bars by numbers that changed after they looked. Nobody
+   resolves, closes or reopens a correction, or agrees a part, that changed after they looked.
 6. Only proofreaders raise, close, reopen and agree. Only engravers resolve and change bars. Only
    editors create and release.
 7. Every change to a score is in its history for good, and a released score never changes.

@@ -58,7 +58,8 @@ everything. Bars, staves and parts are numbered from 1.
 
 - **Revisions.** Each change makes a new revision of its score. In a request, `revision` is the one
   that you were reading. You get 409 `stale` if what you're acting on has changed since: the bar
-  numbers, the correction or the part. Other people's work elsewhere doesn't get in your way.
+  numbers, the correction or the part. A correction changes when it takes a step or loses a bar,
+  but not when it only moves. Other people's work elsewhere doesn't get in your way.
 - **Where a correction is.** Its `bars` is a list of ranges in today's numbers. If two bars are
   inserted at 5, a correction at 4–6 is at 4 and 7–8.
 - **Deleted bars.** A correction keeps the bars that it has left, and `deleted_bars` counts the

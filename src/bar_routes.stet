@@ -49,7 +49,8 @@ fn edit_bars(
       }
       :delete => {
         bars.delete(wanted.at, wanted.count)
-        state.record(tx, id, score, :bars_deleted(span))
+        deleted_bars = state.bars_of(id).pin(span.first, span.last)
+        state.record(tx, id, score, :bars_deleted(span), deleted_bars)
       }
     }
 

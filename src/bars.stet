@@ -23,6 +23,10 @@ pub Bars is store.Row, Equal
 pub type Anchor { ids: List<Span> }
 pub Anchor is store.Row, Equal
 
+pub fn Anchor.overlaps(self, other: Anchor) -> Bool {
+  @ids.any(own => other.ids.any(span => max(own.first, span.first) <= min(own.last, span.last)))
+}
+
 // No two bars share an id, and new ids are unused. It isn't a claim of the type, because the store
 // would then compare every pair of bars in each row that it reads.
 pub spec fn Bars.is_sound(self) -> Bool {

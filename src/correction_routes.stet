@@ -1,4 +1,5 @@
 // Raising corrections, taking them through their steps, and looking them up.
+import error
 import json { Json }
 import server/http { Created, Reply, Request, Response, SignedIn }
 import server/saved_state { Tx }
@@ -95,6 +96,10 @@ fn take_step(
     access.permit(state, tx, action)
     var score = state.score_to_change(id), correction = state.correction(id, correction_id)
     score.check_seen(taken.revision, correction.changed_in)
+    if state.cut_after(id, correction.finding.anchor, taken.revision) is some(revision) {
+      fail error.conflict("it lost bars in revision {revision}, so look again", code: "stale")
+    }
+
     score.touch_staff(correction.finding.staff)
     correction.take_step(step, score.revision)
     state.corrections.put((id, correction_id), correction)

@@ -1,5 +1,6 @@
+import tasks
 import server/scenarios
-import ./office { finding, refusal, seen, trio, with_office }
+import ./office { bar_edit, finding, refusal, seen, trio, with_office }
 
 with scenarios
 
@@ -95,6 +96,49 @@ test "nobody closes a second fix on the strength of the first" {
     first_fix = o.step(path, "resolve").int_at("revision")
     for step in ["reopen", "resolve"] { _ = o.step(path, step) }
     expect refusal(o.proofreader.post("{path}/close", seen(first_fix))) == "409 stale"
+  })
+}
+
+test "nobody closes a correction whose bars were deleted after they looked" {
+  with_office(o => {
+    path = o.raise(1, 4, 6)
+    expect o.step(path, "resolve").int_at("revision") == 3
+    (at, count) = each((4, 3), (3, 2), (5, 1), (6, 5))
+    expect o.edit_bars("delete", at, count).int_at("revision") == 4
+    expect refusal(o.proofreader.post("{path}/close", seen(3))) == "409 stale"
+    expect o.proofreader.post("{path}/close", seen(4)).text_at("status") == "closed"
+  })
+}
+
+test "a correction that only moves, or loses bars before they look, doesn't outdate a step" {
+  with_office(o => {
+    path = o.raise(1, 4, 7)
+    _ = o.step(path, "resolve")
+    looked = o.edit_bars("delete", 7, 1).int_at("revision")
+    for (kind, at) in [("delete", 7), ("delete", 3), ("insert", 4), ("delete", 4)] {
+      expect o.edit_bars(kind, at, 1).status() == 200
+    }
+
+    expect o.proofreader.post("{path}/close", seen(looked)).text_at("status") == "closed"
+  })
+}
+
+test "a close that races the deletion of its bars comes first, or is refused" {
+  with_office(o => {
+    path = o.raise(1, 4, 6)
+    _ = o.step(path, "resolve")
+    replies = simulate(only: [], () => tasks.map_index(2, i => if i == 0 {
+      o.proofreader.post("{path}/close", seen(3))
+    } else {
+      o.engraver.post("{o.score}/bars/delete", bar_edit(4, 3, 3))
+    }))
+
+    expect replies[1].status() == 200
+    if replies[1].int_at("revision") == 4 {
+      expect refusal(replies[0]) == "409 stale"
+    } else {
+      expect replies[0].int_at("revision") == 4 and replies[0].int_at("deleted_bars") == 0
+    }
   })
 }
 

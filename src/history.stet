@@ -1,5 +1,6 @@
 // What a score's history holds. Each change to a score makes one revision and one event.
 import json { Json }
+import ./bars { Anchor }
 import ./spans { Span }
 
 pub type Revision = Int where it >= 1
@@ -40,4 +41,12 @@ pub data Event {
   at: Moment,
   change: Change,
   canceled_agreements: List<Int> = [],  // by part number
+  deleted_bars: Anchor? = none,         // for a deletion, unless it's older than this field
+}
+
+// Whether it deleted any of the anchor's bars. A deletion that didn't keep its bars may have.
+pub fn Event.cuts(self, anchor: Anchor) -> Bool {
+  if @change is not :bars_deleted(_) { return false }
+  deleted = @deleted_bars else return true
+  deleted.overlaps(anchor)
 }

@@ -103,8 +103,9 @@ fn Paper.do_job(edit self, job: Job, seen: Int) -> Touched {
       @check_log(seen, touched => touched.bars)
       refuse_if(at + count - 1 > @bars.size, "400 no_such_bars")
       refuse_if(count == @bars.size, "409 no_bars_left")
-      for _ in 0..count { _ = @bars.remove(at - 1) }
-      Touched { bars: true, parts: [1, 2, 3] }
+      var marks = List<Int>()
+      for _ in 0..count { marks.append(@bars.remove(at - 1)) }
+      Touched { bars: true, marks, parts: [1, 2, 3] }
     }
     :agree(part) => {
       refuse_if(part > 3, "404 not_found")
@@ -279,6 +280,9 @@ fn Entry.told(self, ids: [Text]) -> Text {
   told.finish()
 }
 
+// A correction's own history has its steps, and not the deletions of its bars.
+fn Entry.is_about(self, mark: Int) -> Bool { @touched.marks.has(mark) and not @touched.bars }
+
 // Reads a history in short pages, and expects it to have just these revisions.
 fn expect_history(reader: TestClient, path: Str, paper: Paper, ids: [Text], revisions: [Int]) {
   var from = ""
@@ -301,7 +305,7 @@ fn expect_histories(reader: TestClient, remote: Remote, paper: Paper) {
   revisions = List.filled_by(paper.log.size, at => at + 1)
   expect_history(reader, remote.path, paper, remote.ids, revisions)
   for mark, id in remote.ids {
-    own = revisions.filter(revision => paper.log[revision - 1].touched.marks.has(mark))
+    own = revisions.filter(revision => paper.log[revision - 1].is_about(mark))
     expect_history(reader, "{remote.path}/corrections/{id}", paper, remote.ids, own)
   }
 }

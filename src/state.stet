@@ -2,9 +2,9 @@
 import error
 import server/saved_state { Tx }
 import server/store
-import ./bars { BarCount, Bars }
+import ./bars { Anchor, BarCount, Bars }
 import ./correction { Correction }
-import ./history { Change, Creation, Event }
+import ./history { Change, Creation, Event, Revision }
 import ./people { Person, Role }
 import ./score { Part, Score }
 
@@ -23,11 +23,13 @@ pub CorrectionIndexes is store.Indexes<(Text, Text), Correction> {
   }
 }
 
-pub data EventIndexes { correction: store.Index<Text> }
+// A correction's events by its id, and a score's deletions of bars by its id.
+pub data EventIndexes { correction: store.Index<Text>, deletions: store.Index<Text> }
 
 pub EventIndexes is store.Indexes<(Text, Int), Event> {
-  fn add_keys(edit self, _key: (Text, Int), event: Event) {
+  fn add_keys(edit self, key: (Text, Int), event: Event) {
     if event.change.correction() is some(id) { @correction.add(id) }
+    if event.change is :bars_deleted(_) { @deletions.add(key.0) }
   }
 }
 
@@ -88,6 +90,15 @@ pub fn State.unclosed_in_part(self, score_id: Str, part: Part) -> Int {
   part.staves.sum(staff => @corrections.count_by(it => it.unclosed_on_staff, (score_id, staff)))
 }
 
+// The first revision after `seen` that deleted any of the anchor's bars.
+pub fn State.cut_after(self, score_id: Str, anchor: Anchor, seen: Revision) -> Int? {
+  for row in @history.all_with_key(it => it.deletions, score_id).after((score_id, seen)) {
+    if row.value().cuts(anchor) { return row.key().1 }
+  }
+
+  none
+}
+
 pub fn State.add_score(edit self, tx: Tx, id: Str, take score: Score, bars: BarCount) {
   event = Event { by: tx.user_id, at: tx.now, change: :created(Creation { bars }) }
   @history.insert((id, score.revision), event)
@@ -96,9 +107,16 @@ pub fn State.add_score(edit self, tx: Tx, id: Str, take score: Score, bars: BarC
 }
 
 // Saves a score's next revision, along with the event that explains it.
-pub fn State.record(edit self, tx: Tx, id: Str, take score: Score, take change: Change) {
+pub fn State.record(
+  edit self,
+  tx: Tx,
+  id: Str,
+  take score: Score,
+  take change: Change,
+  take deleted_bars: Anchor? = none,
+) {
   canceled_agreements = score.canceled_since(@score(id))
-  event = Event { by: tx.user_id, at: tx.now, change, canceled_agreements }
+  event = Event { by: tx.user_id, at: tx.now, change, canceled_agreements, deleted_bars }
   @history.insert((id, score.revision), event)
   @scores.put(id, score)
 }

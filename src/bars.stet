@@ -135,3 +135,40 @@ pub fn Bars.delete(edit self, at: BarNumber, count: BarCount) {
 
   @ids.remove_range(at - 1, at - 1 + count)
 }
+
+// The rest are for `State.rules`, which checks what a route saves without trusting the code above.
+
+// Whether these are the earlier bars in the same order, with bars that were never used at `span`.
+pub fn Bars.is_insertion_into(self, was: Bars, span: Span) -> Bool {
+  1 <= span.first <= span.last <= @count()
+    and @count() == was.count() + span.size()
+    and @next_id >= was.next_id
+    and every at, id in @ids {
+      if at + 1 < span.first {
+        id == was.ids[at]
+      } else if at + 1 > span.last {
+        id == was.ids[at - span.size()]
+      } else {
+        id >= was.next_id
+      }
+    }
+}
+
+// Whether these are the earlier bars in the same order, without those that were at `span`.
+pub fn Bars.is_deletion_from(self, was: Bars, span: Span) -> Bool {
+  1 <= span.first <= span.last <= was.count()
+    and @count() == was.count() - span.size()
+    and @count() >= 1
+    and @next_id == was.next_id
+    and every at, id in @ids {
+      id == was.ids[if at + 1 < span.first { at } else { at + span.size() }]
+    }
+}
+
+// Whether the anchor holds the bars that are at `span`, and no others.
+pub fn Bars.is_pinned_to(self, anchor: Anchor, span: Span) -> Bool {
+  if not (1 <= span.first <= span.last <= @count()) { return false }
+  pinned = spans.numbers_in(anchor.ids)
+  wanted = Set.of(@ids[span.first - 1..span.last])
+  pinned.has_all(wanted) and wanted.has_all(pinned)
+}

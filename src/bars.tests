@@ -44,3 +44,18 @@ test "an anchor closes up again when the bars that split it are deleted" {
     bars.delete(5, 2)
   }) == "4-6"
 }
+
+test "the rules accept no edit that reorders bars, or would let an id be used again" {
+  was = Bars { ids: [0, 1, 3], next_id: 4 }
+  second = Span { first: 2, last: 2 }
+  expect Bars { ids: [0, 4, 1, 3], next_id: 5 }.is_insertion_into(was, second)
+  for ids in [[0, 4, 3, 1], [1, 4, 0, 3], [0, 2, 1, 3], [0, 1, 1, 3]] {
+    expect not Bars { ids, next_id: 5 }.is_insertion_into(was, second)
+  }
+
+  expect not Bars { ids: [0, 4, 1, 3], next_id: 3 }.is_insertion_into(was, second)
+  expect Bars { ids: [0, 3], next_id: 4 }.is_deletion_from(was, second)
+  expect not Bars { ids: [3, 0], next_id: 4 }.is_deletion_from(was, second)
+  expect not Bars { ids: [0, 3], next_id: 3 }.is_deletion_from(was, second)
+  expect not Bars { ids: [], next_id: 4 }.is_deletion_from(was, Span { first: 1, last: 3 })
+}

@@ -2,6 +2,7 @@
 import error
 import server/saved_state { Tx }
 import server/store
+import ./audit
 import ./bars { Anchor, BarCount, Bars }
 import ./correction { Correction }
 import ./history { Change, Creation, Event, Revision }
@@ -311,8 +312,19 @@ pub State is saved_state.Stored {
     kept_release_is_final = tx.keeps_rule("a released score never changes", release_is_final)
     proved require kept_release_is_final
 
+    bars_are_told = history.all_changes(before.history, ((id, _), _, now) => {
+      now is some(event) and audit.tells_of_bars(before, after, id, event)
+    })
+
+    kept_bars_are_told =
+      tx.keeps_rule("bars are only inserted and deleted, just as the history says", bars_are_told)
+    proved require kept_bars_are_told
+
     if not tx.skips_proof {
       proved require if before.has_sound_anchors() { after.has_sound_anchors() }
+      proved require if before.has_sound_anchors() {
+        audit.corrections_keep_their_music(before, after)
+      }
     }
   }
 }

@@ -69,11 +69,11 @@ test "each change is in its score's history, under its author's name" {
 }
 
 // Saves score "s" as the next revision, once `make_edit` has had its way with it.
-fn revise(edit state: State, user_id: Str, make_edit: fn(edit Score)) {
+fn revise(edit state: State, user_id: Str, make_edit: fn(edit Score), change: Change = :released) {
   var score = state.scores.get("s") else panic("no score")
   score.revision += 1
   make_edit(edit score)
-  state.record(by(user_id), "s", score, :created(Creation { bars: 8 }))
+  state.record(by(user_id), "s", score, change)
 }
 
 // A correction to the flute's staff.
@@ -131,7 +131,7 @@ fn note_new_bar(edit score: Score) {
 fn rule_against_new_bar(user_id: Str, make_edit: fn(edit Score)) -> Text {
   broken_rule(with_duet(), user_id, state => {
     state.bars.put("s", Bars(9))
-    revise(edit state, user_id, make_edit)
+    revise(edit state, user_id, make_edit, :bars_inserted(Span { first: 9, last: 9 }))
   })
 }
 
@@ -217,4 +217,50 @@ test "a score never forgets when its bars or a part changed" {
   revise(edit renumbered, "eno", note_new_bar)
   expect rule_against_revision(renumbered, "pia", score => score.renumbered_in = 1) == rule
   expect rule_against_revision(renumbered, "pia", score => score.parts[1].changed_in = 1) == rule
+}
+
+fn bar_range(first: Int, last: Int) -> Span { Span { first, last } }
+
+// The rule that the engraver would break by replacing the duet's bars, and recording this.
+fn rule_against_bars(was: Bars, now: Bars, change: Change, deleted: Anchor? = none) -> Text {
+  var before = with_duet()
+  before.bars.put("s", was)
+  broken_rule(before, "eno", state => {
+    var score = duet()
+    score.renumber(1) catch _ { panic("it has just been created") }
+    state.bars.put("s", now)
+    state.record(by("eno"), "s", score, change, deleted)
+  })
+}
+
+const bars_rule = "bars are only inserted and deleted, just as the history says"
+
+test "an insertion has to be where its event says, and bring no deleted bar back" {
+  var longer = Bars(8)
+  longer.insert(3, 2)
+  expect rule_against_bars(Bars(8), longer, :bars_inserted(bar_range(3, 4))) == ""
+  for span in [bar_range(2, 3), bar_range(4, 5), bar_range(3, 3), bar_range(10, 11)] {
+    expect rule_against_bars(Bars(8), longer, :bars_inserted(span)) == bars_rule
+  }
+
+  for change in [Change.bars_deleted(bar_range(3, 4)), :created(Creation { bars: 10 }), :released] {
+    expect rule_against_bars(Bars(8), longer, change) == bars_rule
+  }
+
+  var shorter = Bars(8)
+  shorter.delete(3, 2)
+  expect rule_against_bars(shorter, Bars(8), :bars_inserted(bar_range(3, 4))) == bars_rule
+}
+
+test "a deletion has to be where its event says, which keeps the bars that went" {
+  var shorter = Bars(8)
+  shorter.delete(3, 2)
+  (told, gone) = (Change.bars_deleted(bar_range(3, 4)), Bars(8).pin(3, 4))
+  expect rule_against_bars(Bars(8), shorter, told, gone) == ""
+  expect rule_against_bars(Bars(8), Bars(8), told, gone) == bars_rule
+  expect rule_against_bars(Bars(8), shorter, :bars_deleted(bar_range(4, 5)), Bars(8).pin(4, 5))
+    == bars_rule
+  for deleted in [none, some(Bars(8).pin(3, 3)), some(Bars(8).pin(3, 5))] {
+    expect rule_against_bars(Bars(8), shorter, told, deleted) == bars_rule
+  }
 }

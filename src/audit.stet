@@ -1,6 +1,7 @@
 // Checks an event against what really changed, for `State.rules`. These compare the rows before and
 // after a change, and don't call the code that made it.
-import ./history { Event }
+import ./history { Event, Stamp }
+import ./score { Score }
 import ./state { State }
 
 // Whether the event says just what happened to this score's bars, which may be nothing.
@@ -16,6 +17,58 @@ pub fn tells_of_bars(before: State, after: State, id: Str, event: Event) -> Bool
       and event.deleted_bars is some(deleted)
       and was.is_pinned_to(deleted, span)
     else => now == was
+  }
+}
+
+// Whether the correction that the event names, if any, was raised or took its step as it says.
+pub fn tells_of_correction(
+  before: State,
+  after: State,
+  id: Str,
+  revision: Int,
+  event: Event,
+) -> Bool {
+  correction_id = event.change.correction() else return true
+  was = before.corrections.get((id, correction_id))?.status
+  now = after.corrections.get((id, correction_id)) else return false
+  finding = now.finding
+  now.changed_in == revision and match event.change {
+    :raised(raising) => was is none
+      and now.status is :open
+      and finding.staff == raising.staff
+      and finding.original_bars == raising.bars
+      and is_stamp_of(finding.raised, revision, event)
+      and after.bars.get(id) is some(bars)
+      and bars.is_pinned_to(finding.anchor, raising.bars)
+    :resolved(_) => was is some(:open) and now.status is :resolved
+    :closed(_) => was is some(:resolved) and now.status is :closed
+    :reopened(_) => was is some(:resolved | :closed) and now.status is :open
+    else => false
+  }
+}
+
+fn is_stamp_of(stamp: Stamp?, revision: Int, event: Event) -> Bool {
+  stamp is some(it) and it.revision == revision and it.by == event.by and it.at == event.at
+}
+
+// Whether the score was created, a part was agreed, or it was released, just if the event says so.
+pub fn tells_of_sign_off(was: Score?, now: Score, event: Event) -> Bool {
+  agreed = if event.change is :agreed(agreement) { some(agreement.part) } else { none }
+  if agreed is some(number) and not (1 <= number <= now.parts.size) { return false }
+  if (event.change is :created(_)) != (was is none) { return false }
+  release_is_told = if event.change is :released {
+    is_stamp_of(now.released, now.revision, event)
+  } else {
+    now.released is none
+  }
+
+  release_is_told and every at, part in now.parts {
+    earlier = was?.parts.get(at)?.agreement
+    if agreed == at + 1 {
+      earlier is none and is_stamp_of(part.agreement, now.revision, event)
+    } else {
+      part.agreement is none or part.agreement == earlier
+    }
   }
 }
 

@@ -91,6 +91,10 @@ pub fn State.unclosed_in_part(self, score_id: Str, part: Part) -> Int {
   part.staves.sum(staff => @corrections.count_by(it => it.unclosed_on_staff, (score_id, staff)))
 }
 
+pub fn State.latest_event(self, score_id: Str) -> Event? {
+  @history.get((score_id, try @scores.get(score_id)?.revision))
+}
+
 // The first revision after `seen` that deleted any of the anchor's bars.
 pub fn State.cut_after(self, score_id: Str, anchor: Anchor, seen: Revision) -> Int? {
   for row in @history.all_with_key(it => it.deletions, score_id).after((score_id, seen)) {
@@ -312,6 +316,19 @@ pub State is saved_state.Stored {
     kept_release_is_final = tx.keeps_rule("a released score never changes", release_is_final)
     proved require kept_release_is_final
 
+    events_are_revisions = history.all_changes(before.history, ((id, revision), _, now) => {
+      is_recorded(before, after, id, tx.user_id)
+        and scores.get(id)?.revision == revision
+        and now?.at == tx.now
+    })
+
+    kept_events_are_revisions = tx.keeps_rule(
+      "an event is only added for a score's new revision, at the time of the change",
+      events_are_revisions,
+    )
+    proved require kept_events_are_revisions
+
+    // Every change has one event, so the rules below can start from that.
     bars_are_told = history.all_changes(before.history, ((id, _), _, now) => {
       now is some(event) and audit.tells_of_bars(before, after, id, event)
     })
@@ -319,6 +336,29 @@ pub State is saved_state.Stored {
     kept_bars_are_told =
       tx.keeps_rule("bars are only inserted and deleted, just as the history says", bars_are_told)
     proved require kept_bars_are_told
+
+    corrections_are_told = history.all_changes(before.history, ((id, revision), _, now) => {
+      now is some(event) and audit.tells_of_correction(before, after, id, revision, event)
+    })
+      and corrections.all_changes(before.corrections, ((id, correction_id), _, _) => {
+        after.latest_event(id)?.change.correction() == correction_id
+      })
+
+    kept_corrections_are_told =
+      tx.keeps_rule("a correction changes just as the history says", corrections_are_told)
+    proved require kept_corrections_are_told
+
+    sign_off_is_told = scores.all_changes(before.scores, (id, was, now) => {
+      now is some(score)
+        and after.latest_event(id) is some(event)
+        and audit.tells_of_sign_off(was, score, event)
+    })
+
+    kept_sign_off_is_told = tx.keeps_rule(
+      "an agreement or a release is in the history, and has its author's name",
+      sign_off_is_told,
+    )
+    proved require kept_sign_off_is_told
 
     if not tx.skips_proof {
       proved require if before.has_sound_anchors() { after.has_sound_anchors() }

@@ -2,7 +2,7 @@
 // would notice if a rule were weakened or removed.
 
 import ./correction { Finding, Status }
-import ./history { Stamp }
+import ./history { Agreement, Handling, Raising, Stamp }
 import ./score { Part }
 import ./spans { Span }
 
@@ -89,14 +89,31 @@ fn slip(status: Status, bar: Int = 1) -> Correction {
   Correction { finding, changed_in: 2, status }
 }
 
+const raising = Raising { correction: "c", staff: 1, bars: Span { first: 1, last: 1 } }
+const handling = Handling { correction: "c", note: none }
+
+fn true_account(was: Correction?, now: Correction?) -> Change {
+  match (was, now?.status) {
+    (none, _) => :raised(raising)
+    (_, some(:resolved)) => :resolved(handling)
+    (_, some(:closed)) => :closed(handling)
+    else => :reopened(handling)
+  }
+}
+
 // The rule that `user_id` would break by replacing one correction with another.
-fn rule_against(user_id: Str, was: Correction?, now: Correction?) -> Text {
+fn rule_against(user_id: Str, was: Correction?, now: Correction?, told: Change? = none) -> Text {
   var before = with_duet()
   if was is some(correction) { before.corrections.insert(("s", "c"), correction) }
   broken_rule(before, user_id, state => {
     state.corrections.remove(("s", "c"))
     if now is some(correction) { state.corrections.insert(("s", "c"), correction) }
-    revise(edit state, user_id, score => score.parts[0].changed_in = 2)
+    revise(
+      edit state,
+      user_id,
+      score => score.parts[0].changed_in = 2,
+      told else true_account(was, now),
+    )
   })
 }
 
@@ -147,8 +164,14 @@ test "a score knows when its bars last changed" {
 
 const signed = Stamp { revision: 2, by: "pia", at: Moment.epoch() }
 
-fn rule_against_revision(before: State, user_id: Str, make_edit: fn(edit Score)) -> Text {
-  broken_rule(before, user_id, state => revise(edit state, user_id, make_edit))
+// Unless it's told otherwise, the history says that the cello's part was agreed.
+fn rule_against_revision(
+  before: State,
+  user_id: Str,
+  make_edit: fn(edit Score),
+  told: Change = :agreed(Agreement { part: 2 }),
+) -> Text {
+  broken_rule(before, user_id, state => revise(edit state, user_id, make_edit, told))
 }
 
 test "a score keeps its staves, and each part keeps its share of them" {
@@ -186,7 +209,12 @@ fn with_agreed_duet() -> State {
 }
 
 fn rule_against_release(before: State, user_id: Str) -> Text {
-  rule_against_revision(before, user_id, score => score.released = signed)
+  rule_against_revision(
+    before,
+    user_id,
+    score => score.released = Stamp { ..signed, revision: score.revision, by: user_id },
+    :released,
+  )
 }
 
 test "only an editor releases a score" {
@@ -263,4 +291,77 @@ test "a deletion has to be where its event says, which keeps the bars that went"
   for deleted in [none, some(Bars(8).pin(3, 3)), some(Bars(8).pin(3, 5))] {
     expect rule_against_bars(Bars(8), shorter, told, deleted) == bars_rule
   }
+}
+
+test "an event is only added for a score's new revision, at the time of the change" {
+  rule = "an event is only added for a score's new revision, at the time of the change"
+  event = Event { by: "pia", at: Moment.epoch(), change: :agreed(Agreement { part: 2 }) }
+  key = each(("s", 2), ("other", 1))
+  expect broken_rule(with_duet(), "pia", state => state.history.insert(key, event)) == rule
+  for (revision, at) in [(3, Moment.epoch()), (2, Moment.epoch() + 1h)] {
+    expect rule == broken_rule(with_duet(), "pia", state => {
+      revise(edit state, "pia", score => score.parts[1].agreement = signed, event.change)
+      state.history.put(("s", revision), Event { ..event, at })
+    })
+  }
+}
+
+test "a correction changes just as the history says" {
+  rule = "a correction changes just as the history says"
+  for told in [
+    Change.raised(Raising { ..raising, correction: "d" }),
+    :raised(Raising { ..raising, staff: 2 }),
+    :raised(Raising { ..raising, bars: bar_range(1, 2) }),
+    :reopened(handling),
+    :released,
+  ] {
+    expect rule_against("pia", none, slip(:open), told) == rule
+  }
+
+  finding = slip(:open).finding
+  for false_finding in [
+    slip(:open, bar: 2).finding,
+    Finding { ..finding, original_bars: bar_range(2, 2) },
+    Finding { ..finding, raised: Stamp { ..signed, by: "edda" } },
+  ] {
+    expect rule_against("pia", none, Correction { ..slip(:open), finding: false_finding }) == rule
+  }
+
+  expect rule_against("pia", slip(:resolved), slip(:closed), :reopened(handling)) == rule
+  expect rule_against("pia", slip(:resolved), slip(:open), :closed(handling)) == rule
+  expect rule_against("pia", slip(:resolved), slip(:open), :raised(raising)) == rule
+  expect rule_against("eno", slip(:open), slip(:open), :resolved(handling)) == rule
+  expect rule_against("pia", slip(:resolved), Correction { ..slip(:closed), changed_in: 1 }) == rule
+}
+
+test "an agreement or a release is in the history, and has its author's name" {
+  rule = "an agreement or a release is in the history, and has its author's name"
+  for forged in [
+    Stamp { ..signed, by: "eno" },
+    Stamp { ..signed, revision: 1 },
+    Stamp { ..signed, at: Moment.epoch() + 1h },
+  ] {
+    expect rule_against_revision(with_duet(), "pia", score => score.parts[1].agreement = forged)
+      == rule
+  }
+
+  agree_both = each(false, true)
+  expect rule == rule_against_revision(with_duet(), "pia", score => {
+    score.parts[0].agreement = signed
+    if agree_both { score.parts[1].agreement = signed }
+  })
+
+  for told in [Change.agreed(Agreement { part: each(2, 3) }), :released] {
+    expect rule_against_revision(with_duet(), "pia", _ => {}, told) == rule
+  }
+
+  by_edda = Stamp { ..signed, revision: 3, by: "edda" }
+  expect rule_against_revision(with_agreed_duet(), "edda", score => score.released = by_edda)
+    == rule
+  expect rule == rule_against_revision(
+    with_agreed_duet(),
+    "edda",
+    score => score.released = Stamp { ..by_edda, by: "pia" },
+    :released,
+  )
 }

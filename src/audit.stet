@@ -72,6 +72,33 @@ pub fn tells_of_sign_off(was: Score?, now: Score, event: Event) -> Bool {
   }
 }
 
+// Whether the parts that the event doesn't touch kept their agreement, and weren't outdated.
+pub fn spares_other_parts(after: State, id: Str, was: Score, now: Score, event: Event) -> Bool {
+  if event.change is :bars_inserted(_) | :bars_deleted(_) { return true }
+  staff = if event.change.correction() is some(correction_id) {
+    after.corrections.get((id, correction_id))?.finding.staff
+  } else {
+    none
+  }
+
+  now.renumbered_in == was.renumbered_in and every at, earlier in was.parts {
+    (staff is some(touched) and earlier.staves.has(touched))
+      or (now.parts.get(at) is some(part)
+        and part.changed_in == earlier.changed_in
+        and (earlier.agreement is none or part.agreement == earlier.agreement))
+  }
+}
+
+// Whether the event lists the parts that lost their agreement, in order, and no others.
+pub fn tells_of_cancellations(was: Score?, now: Score, event: Event) -> Bool {
+  listed = event.canceled_agreements
+  (every at in 1..listed.size { listed[at - 1] < listed[at] })
+    and (listed.all(number => 1 <= number <= now.parts.size))
+    and every at, part in now.parts {
+      listed.has(at + 1) == (was?.parts.get(at)?.agreement is not none and part.agreement is none)
+    }
+}
+
 // The number that a bar had before an event. It's 0 for a new bar, which had none.
 spec fn number_before(event: Event, number: Int) -> Int {
   match event.change {

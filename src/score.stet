@@ -151,8 +151,16 @@ pub fn Score.release(edit self, by: Str, at: Moment) {
 
 // The numbers of the parts that were agreed in an earlier revision, and aren't now.
 pub fn Score.canceled_since(self, earlier: Score) -> List<Int> {
+  claim every i in 1..result.size { result[i - 1] < result[i] }
+  claim every number in result { 1 <= number <= earlier.parts.size }
+  claim every at, was in earlier.parts {
+    result.has(at + 1) == (was.agreement is not none and @parts.get(at)?.agreement is none)
+  }
+
   var numbers = List<Int>()
   for at, was in earlier.parts {
+    invariant every number in numbers { 1 <= number <= at }
+
     if was.agreement is not none and @parts[at].agreement is none { numbers.push(at + 1) }
   }
 

@@ -360,6 +360,27 @@ pub State is saved_state.Stored {
     )
     proved require kept_sign_off_is_told
 
+    others_are_spared = scores.all_changes(before.scores, (id, old_score, new_score) => {
+      was = old_score else return true
+      new_score is some(now)
+        and after.latest_event(id) is some(event)
+        and audit.spares_other_parts(after, id, was, now, event)
+    })
+
+    kept_others_are_spared =
+      tx.keeps_rule("a change leaves the parts that it doesn't touch alone", others_are_spared)
+    proved require kept_others_are_spared
+
+    cancellations_are_told = scores.all_changes(before.scores, (id, was, now) => {
+      now is some(score)
+        and after.latest_event(id) is some(event)
+        and audit.tells_of_cancellations(was, score, event)
+    })
+
+    kept_cancellations_are_told =
+      tx.keeps_rule("an event lists just the agreements that it canceled", cancellations_are_told)
+    proved require kept_cancellations_are_told
+
     if not tx.skips_proof {
       proved require if before.has_sound_anchors() { after.has_sound_anchors() }
       proved require if before.has_sound_anchors() {

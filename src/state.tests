@@ -365,3 +365,38 @@ test "an agreement or a release is in the history, and has its author's name" {
     :released,
   )
 }
+
+// The rule that would be broken by raising a correction to the agreed duet's flute, and then
+// tampering with the score and the event that are saved.
+fn rule_against_raising(tamper: fn(edit Score, edit Event)) -> Text {
+  broken_rule(with_agreed_duet(), "pia", state => {
+    finding = Finding { ..slip(:open).finding, raised: Stamp { ..signed, revision: 3 } }
+    var score = state.scores.get("s") else panic("no score")
+    score.touch_staff(1) catch _ { panic("no flute") }
+    var event = Event {
+      by: "pia",
+      at: Moment.epoch(),
+      change: :raised(raising),
+      canceled_agreements: [1],
+    }
+
+    tamper(edit score, edit event)
+    state.corrections.insert(("s", "c"), Correction { finding, changed_in: 3 })
+    state.scores.put("s", score)
+    state.history.insert(("s", 3), event)
+  })
+}
+
+test "a change leaves the parts that it doesn't touch alone" {
+  rule = "a change leaves the parts that it doesn't touch alone"
+  expect rule_against_raising((_, _) => {}) == ""
+  expect rule_against_raising((score, _) => score.parts[1].agreement = none) == rule
+  expect rule_against_raising((score, _) => score.parts[1].changed_in = 3) == rule
+  expect rule_against_raising((score, _) => score.renumbered_in = 3) == rule
+}
+
+test "an event lists just the agreements that it canceled" {
+  listed: List<Int> = each([], [2], [1, 2], [1, 1], [1, 3], [0, 1])
+  expect rule_against_raising((_, event) => event.canceled_agreements = listed)
+    == "an event lists just the agreements that it canceled"
+}

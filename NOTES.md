@@ -15,7 +15,8 @@
 1. A correction keeps pointing at the music that it was pinned to, whatever bars are inserted or
    deleted.
 2. An engraver never closes a correction, not even by deleting its bars.
-3. A score is never released unless every part is agreed and every correction is closed.
+3. An agreed part has no unclosed corrections. A score is never released unless every part is agreed
+   and every correction is closed.
 4. A change cancels the agreement on every part that it touches, and on no other.
 5. Nobody pins a correction or edits bars by numbers that changed after they looked. Nobody
    resolves, closes or reopens a correction, or agrees a part, that changed after they looked.

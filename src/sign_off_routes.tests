@@ -56,6 +56,24 @@ test "nobody agrees a part that changed after they looked" {
   })
 }
 
+test "when agreeing a part races a correction to it, the part doesn't end up agreed" {
+  with_office(o => {
+    replies = simulate(only: [], () => tasks.map_index(2, i => if i == 0 {
+      o.proofreader.post("{o.score}/parts/3/agree", seen(1))
+    } else {
+      o.proofreader.post("{o.score}/corrections", finding(3, 5, 5))
+    }))
+
+    expect o.agreed() == []
+    last = o.editor.get("{o.score}/corrections/{replies[1].text_at("id")}/history")
+    if replies[0].status() == 200 {
+      expect last.json_at("items.0.canceled_agreements") == "[3]"
+    } else {
+      expect refusal(replies[0]) == "409 stale" and o.revision() == 2
+    }
+  })
+}
+
 test "an editor releases a score once every part is agreed as it stands" {
   with_office(o => {
     other = o.editor.post("/scores", trio).text_at("id")

@@ -152,7 +152,21 @@ spec fn State.has_sound_anchors(self) -> Bool {
     }
 }
 
-pub proof fn new_state_has_sound_anchors() { claim State {}.has_sound_anchors() }
+// An unclosed correction is never in an agreed part or a released score. This reads the corrections
+// themselves, and not the index that the code and the rules count by.
+spec fn State.is_honestly_signed_off(self) -> Bool {
+  every key: (Text, Text) {
+    if @corrections.row(key) is some(correction) and correction.status is not :closed {
+      @scores.row(key.0) is some(score) and score.released is none and every part in score.parts {
+        part.agreement is none or not part.staves.has(correction.finding.staff)
+      }
+    }
+  }
+}
+
+pub proof fn new_state_is_valid() {
+  claim State {}.has_sound_anchors() and State {}.is_honestly_signed_off()
+}
 
 pub State is saved_state.Stored {
   keeps_members = true
@@ -290,6 +304,19 @@ pub State is saved_state.Stored {
       tx.keeps_rule("a change cancels the agreement on every part that it touches", changes_cancel)
     proved require kept_changes_cancel
 
+    agreed_when_clean = scores.all_changes(before.scores, (id, was, new_score) => {
+      now = new_score else return true
+      every at, part in now.parts {
+        part.agreement is none
+          or part.agreement == was?.parts.get(at)?.agreement
+          or after.unclosed_in_part(id, part) == 0
+      }
+    })
+
+    kept_agreed_when_clean =
+      tx.keeps_rule("a part is only agreed with all of its corrections closed", agreed_when_clean)
+    proved require kept_agreed_when_clean
+
     editors_release = scores.all_new_values(
       before.scores,
       score => score.released,
@@ -383,6 +410,7 @@ pub State is saved_state.Stored {
 
     if not tx.skips_proof {
       proved require if before.has_sound_anchors() { after.has_sound_anchors() }
+      proved require if before.is_honestly_signed_off() { after.is_honestly_signed_off() }
       proved require if before.has_sound_anchors() {
         audit.corrections_keep_their_music(before, after)
       }

@@ -202,6 +202,24 @@ test "a change cancels the agreement on every part that it touches" {
   })
 }
 
+test "a part is only agreed with all of its corrections closed" {
+  status: Status = each(:open, :resolved, :closed)
+  var before = with_duet()
+  before.corrections.insert(("s", "c"), slip(status))
+  expect rule_against_revision(before, "pia", score => score.parts[1].agreement = signed) == ""
+  expect rule_against_revision(
+    before,
+    "pia",
+    score => score.parts[0].agreement = signed,
+    :agreed(Agreement { part: 1 }),
+  )
+    == if status is :closed {
+      ""
+    } else {
+      "a part is only agreed with all of its corrections closed"
+    }
+}
+
 fn with_agreed_duet() -> State {
   var state = with_duet()
   revise(edit state, "pia", score => for edit part in score.parts { part.agreement = signed })

@@ -99,6 +99,26 @@ pub fn tells_of_cancellations(was: Score?, now: Score, event: Event) -> Bool {
     }
 }
 
+// Whether the event's author had seen the latest change to what they acted on.
+pub fn is_up_to_date(before: State, id: Str, event: Event) -> Bool {
+  if event.change is :created(_) | :released { return true }
+  score = before.scores.get(id) else return false
+  seen = event.seen else return false
+  seen <= score.revision and match event.change {
+    :resolved(handling) | :closed(handling) | :reopened(handling) => {
+      before.corrections.get((id, handling.correction)) is some(correction)
+        and correction.changed_in <= seen
+        and before.cut_after(id, correction.finding.anchor, seen) is none
+    }
+    :agreed(agreement) => {
+      agreement.part >= 1
+        and score.parts.get(agreement.part - 1) is some(part)
+        and part.changed_in <= seen
+    }
+    else => score.renumbered_in <= seen
+  }
+}
+
 // The number that a bar had before an event. It's 0 for a new bar, which had none.
 spec fn number_before(event: Event, number: Int) -> Int {
   match event.change {

@@ -45,12 +45,12 @@ fn edit_bars(
     match kind {
       :insert => {
         bars.insert(wanted.at, wanted.count)
-        state.record(tx, id, score, :bars_inserted(span))
+        state.record(tx, id, score, :bars_inserted(span), wanted.revision)
       }
       :delete => {
         bars.delete(wanted.at, wanted.count)
         deleted_bars = state.bars_of(id).pin(span.first, span.last)
-        state.record(tx, id, score, :bars_deleted(span), deleted_bars)
+        state.record(tx, id, score, :bars_deleted(span), wanted.revision, deleted_bars)
       }
     }
 

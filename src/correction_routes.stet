@@ -68,11 +68,8 @@ fn raise(edit state: State, tx: Tx, id: Str, correction_id: Str, new: NewCorrect
   }
 
   state.corrections.insert((id, correction_id), Correction { finding, changed_in: score.revision })
-  state.record(tx, id, score, :raised(Raising {
-    correction: correction_id,
-    staff: new.staff,
-    bars: span,
-  }))
+  raising = Raising { correction: correction_id, staff: new.staff, bars: span }
+  state.record(tx, id, score, :raised(raising), new.revision)
 }
 
 data StepTaken is Json { revision: Revision, note: Remark? = none }
@@ -103,7 +100,7 @@ fn take_step(
     score.touch_staff(correction.finding.staff)
     correction.take_step(step, score.revision)
     state.corrections.put((id, correction_id), correction)
-    state.record(tx, id, score, change)
+    state.record(tx, id, score, change, taken.revision)
     http.json_of(200, views.find_correction(state, id, correction_id))
   })
 }

@@ -41,6 +41,7 @@ pub data Event {
   at: Moment,
   change: Change,
   canceled_agreements: List<Int> = [],  // by part number
+  seen: Revision? = none,               // the revision that its request named
   deleted_bars: Anchor? = none,         // for a deletion, unless it's older than this field
 }
 

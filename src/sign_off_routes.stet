@@ -35,7 +35,7 @@ fn agree(
       )
     }
 
-    state.record(tx, id, score, :agreed(Agreement { part: number }))
+    state.record(tx, id, score, :agreed(Agreement { part: number }), seen.revision)
     http.json_of(200, views.score_view(state, id))
   })
 }

@@ -97,8 +97,22 @@ pub fn State.latest_event(self, score_id: Str) -> Event? {
 
 // The first revision after `seen` that deleted any of the anchor's bars.
 pub fn State.cut_after(self, score_id: Str, anchor: Anchor, seen: Revision) -> Int? {
-  for row in @history.all_with_key(it => it.deletions, score_id).after((score_id, seen)) {
-    if row.value().cuts(anchor) { return row.key().1 }
+  claim (result is none) == every revision: Int {
+    if revision > seen and @history.row((score_id, revision)) is some(event) {
+      not event.cuts(anchor)
+    }
+  }
+
+  // A proof can't tell which keys `after` leaves in a walk, so this tests each one itself.
+  deletions = @history.all_with_key(it => it.deletions, score_id).keys()
+  prove every revision: Int {
+    if @history.row((score_id, revision)) is some(event) and event.change is :bars_deleted(_) {
+      deletions.has((score_id, revision))
+    }
+  }
+
+  for key in deletions {
+    if key.1 > seen and @history.get(key) is some(event) and event.cuts(anchor) { return key.1 }
   }
 
   none
@@ -118,10 +132,11 @@ pub fn State.record(
   id: Str,
   take score: Score,
   take change: Change,
+  seen: Revision? = none,
   take deleted_bars: Anchor? = none,
 ) {
   canceled_agreements = score.canceled_since(@score(id))
-  event = Event { by: tx.user_id, at: tx.now, change, canceled_agreements, deleted_bars }
+  event = Event { by: tx.user_id, at: tx.now, change, canceled_agreements, seen, deleted_bars }
   @history.insert((id, score.revision), event)
   @scores.put(id, score)
 }
@@ -407,6 +422,14 @@ pub State is saved_state.Stored {
     kept_cancellations_are_told =
       tx.keeps_rule("an event lists just the agreements that it canceled", cancellations_are_told)
     proved require kept_cancellations_are_told
+
+    all_up_to_date = history.all_changes(before.history, ((id, _), _, now) => {
+      now is some(event) and audit.is_up_to_date(before, id, event)
+    })
+
+    kept_all_up_to_date =
+      tx.keeps_rule("nobody acts on something that changed after they looked", all_up_to_date)
+    proved require kept_all_up_to_date
 
     if not tx.skips_proof {
       proved require if before.has_sound_anchors() { after.has_sound_anchors() }

@@ -73,7 +73,7 @@ fn revise(edit state: State, user_id: Str, make_edit: fn(edit Score), change: Ch
   var score = state.scores.get("s") else panic("no score")
   score.revision += 1
   make_edit(edit score)
-  state.record(by(user_id), "s", score, change)
+  state.record(by(user_id), "s", score, change, seen: score.revision - 1)
 }
 
 // A correction to the flute's staff.
@@ -104,7 +104,10 @@ fn true_account(was: Correction?, now: Correction?) -> Change {
 // The rule that `user_id` would break by replacing one correction with another.
 fn rule_against(user_id: Str, was: Correction?, now: Correction?, told: Change? = none) -> Text {
   var before = with_duet()
-  if was is some(correction) { before.corrections.insert(("s", "c"), correction) }
+  if was is some(correction) {
+    before.corrections.insert(("s", "c"), Correction { ..correction, changed_in: 1 })
+  }
+
   broken_rule(before, user_id, state => {
     state.corrections.remove(("s", "c"))
     if now is some(correction) { state.corrections.insert(("s", "c"), correction) }
@@ -275,7 +278,7 @@ fn rule_against_bars(was: Bars, now: Bars, change: Change, deleted: Anchor? = no
     var score = duet()
     score.renumber(1) catch _ { panic("it has just been created") }
     state.bars.put("s", now)
-    state.record(by("eno"), "s", score, change, deleted)
+    state.record(by("eno"), "s", score, change, seen: 1, deleted_bars: deleted)
   })
 }
 
@@ -396,6 +399,7 @@ fn rule_against_raising(tamper: fn(edit Score, edit Event)) -> Text {
       at: Moment.epoch(),
       change: :raised(raising),
       canceled_agreements: [1],
+      seen: 2,
     }
 
     tamper(edit score, edit event)
@@ -417,4 +421,61 @@ test "an event lists just the agreements that it canceled" {
   listed: List<Int> = each([], [2], [1, 2], [1, 1], [1, 3], [0, 1])
   expect rule_against_raising((_, event) => event.canceled_agreements = listed)
     == "an event lists just the agreements that it canceled"
+}
+
+// The duet with a resolved correction to the flute's bar 1 (revision 2), after this bar of it was
+// deleted (revision 3).
+fn with_deleted_bar(bar: Int) -> State {
+  var state = with_duet(), score = duet(), bars = Bars(8)
+  state.corrections.insert(("s", "c"), slip(:resolved))
+  score.touch_staff(1)
+  score.renumber(2)
+  bars.delete(bar, 1)
+  state.bars.put("s", bars)
+  state.record(by("eno"), "s", score, :bars_deleted(bar_range(bar, bar)), 2, Bars(8).pin(bar, bar))
+  state
+}
+
+// The rule that would be broken by making revision 4, with an event that names `seen`.
+fn rule_against_seen(before: State, user_id: Str, seen: Int?, make_edit: fn(edit State)) -> Text {
+  broken_rule(before, user_id, state => {
+    make_edit(edit state)
+    _ = state.history.update(("s", 4), event => event.seen = seen.map(number => Revision(number)))
+  })
+}
+
+fn close_slip(edit state: State) {
+  state.corrections.put(("s", "c"), Correction { ..slip(:closed), changed_in: 4 })
+  revise(edit state, "pia", score => score.parts[0].changed_in = 4, :closed(handling))
+}
+
+fn agree_cello(edit state: State) {
+  stamp = Stamp { ..signed, revision: 4 }
+  revise(edit state, "pia", score => score.parts[1].agreement = stamp, :agreed(Agreement {
+    part: 2,
+  }))
+}
+
+fn add_first_bar(edit state: State) {
+  var bars = state.bars_of("s")
+  bars.insert(1, 1) catch _ { panic("there's room") }
+  state.bars.put("s", bars)
+  revise(edit state, "eno", score => {
+    score.renumbered_in = 4
+    for edit part in score.parts { part.changed_in = 4 }
+  }, :bars_inserted(bar_range(1, 1)))
+}
+
+test "nobody acts on something that changed after they looked" {
+  rule = "nobody acts on something that changed after they looked"
+  seen: Int? = each(none, some(1), some(2), some(3), some(4))
+  needs_latest = if seen == 3 { "" } else { rule }
+  expect rule_against_seen(with_deleted_bar(8), "pia", seen, state => agree_cello(edit state))
+    == needs_latest
+  expect rule_against_seen(with_deleted_bar(8), "eno", seen, state => add_first_bar(edit state))
+    == needs_latest
+  expect rule_against_seen(with_deleted_bar(1), "pia", seen, state => close_slip(edit state))
+    == needs_latest
+  expect rule_against_seen(with_deleted_bar(8), "pia", seen, state => close_slip(edit state))
+    == if seen == 2 or seen == 3 { "" } else { rule }
 }

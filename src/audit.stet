@@ -119,6 +119,13 @@ pub fn is_up_to_date(before: State, id: Str, event: Event) -> Bool {
   }
 }
 
+// The event that a change added to this score's history.
+pub spec fn new_event(before: State, after: State, id: Str) -> Event? {
+  score = try after.scores.row(id)
+  if before.history.row((id, score.revision)) is not none { return none }
+  after.history.row((id, score.revision))
+}
+
 // The number that a bar had before an event. It's 0 for a new bar, which had none.
 spec fn number_before(event: Event, number: Int) -> Int {
   match event.change {

@@ -5,6 +5,7 @@ import server/http { Created, Reply, Request, Response, SignedIn }
 import server/saved_state { Tx }
 import server/verbs { Verbs }
 import ./access
+import ./audit
 import ./bars { BarNumber }
 import ./correction { Correction, Finding, Remark, Status, Step }
 import ./history { Change, Handling, Raising, Revision, Stamp }
@@ -38,7 +39,19 @@ fn create(caller: SignedIn<Text>, request: Request, id: Str, new: NewCorrection)
   })
 }
 
+spec fn can_raise(state: State, id: Str, new: NewCorrection) -> Bool {
+  state.scores.row(id) is some(score)
+    and score.released is none
+    and score.renumbered_in <= new.revision <= score.revision
+    and new.staff <= score.staves.size
+    and state.bars.row(id) is some(bars)
+    and new.first_bar <= new.last_bar <= bars.count()
+}
+
 fn raise(edit state: State, tx: Tx, id: Str, correction_id: Str, new: NewCorrection) {
+  claim succeeds == can_raise(old state, id, new)
+  claim if succeeds { audit.new_event(old state, state, id)?.seen == new.revision }
+
   // It's pinned to the bars that were asked for, and they still have the numbers that were seen.
   claim if succeeds {
     (old state).scores.row(id) is some(was) and was.renumbered_in <= new.revision
@@ -48,6 +61,7 @@ fn raise(edit state: State, tx: Tx, id: Str, correction_id: Str, new: NewCorrect
     state.bars.row(id) is some(bars)
       and state.corrections.row((id, correction_id)) is some(raised)
       and raised.finding.staff == new.staff
+      and raised.finding.text == new.text
       and if bars.is_sound() {
         every number: Int {
           bars.points_at(raised.finding.anchor, number) == (new.first_bar <= number <= new.last_bar)
@@ -83,26 +97,72 @@ fn take_step(
   taken: StepTaken,
 ) -> Response {
   database.write(request, caller, (state, tx) => {
-    handling = Handling { correction: correction_id, note: taken.note }
-    (action, change): (access.Action, Change) = match step {
-      :resolve => (:resolve, :resolved(handling))
-      :close => (:close, :closed(handling))
-      :reopen => (:reopen, :reopened(handling))
-    }
-
-    access.permit(state, tx, action)
-    var score = state.score_to_change(id), correction = state.correction(id, correction_id)
-    score.check_seen(taken.revision, correction.changed_in)
-    if state.cut_after(id, correction.finding.anchor, taken.revision) is some(revision) {
-      fail error.conflict("it lost bars in revision {revision}, so look again", code: "stale")
-    }
-
-    score.touch_staff(correction.finding.staff)
-    correction.take_step(step, score.revision)
-    state.corrections.put((id, correction_id), correction)
-    state.record(tx, id, score, change, taken.revision)
+    access.permit(state, tx, action_for(step))
+    step_correction(edit state, tx, id, correction_id, step, taken)
     http.json_of(200, views.find_correction(state, id, correction_id))
   })
+}
+
+table action_for(step: Step) -> access.Action {
+  :resolve => :resolve
+  :close   => :close
+  :reopen  => :reopen
+}
+
+spec fn can_step(state: State, id: Str, correction_id: Str, step: Step, seen: Int) -> Bool {
+  state.scores.row(id) is some(score)
+    and score.released is none
+    and state.corrections.row((id, correction_id)) is some(correction)
+    and correction.finding.staff <= score.staves.size
+    and (step, correction.status) is (:resolve, :open)
+      | (:close, :resolved)
+      | (:reopen, :resolved | :closed)
+    and correction.changed_in <= seen <= score.revision
+    and every revision: Int {
+      if revision > seen and state.history.row((id, revision)) is some(event) {
+        not event.cuts(correction.finding.anchor)
+      }
+    }
+}
+
+fn step_correction(
+  edit state: State,
+  tx: Tx,
+  id: Str,
+  correction_id: Str,
+  step: Step,
+  taken: StepTaken,
+) {
+  claim succeeds == can_step(old state, id, correction_id, step, taken.revision)
+
+  // The event is what was asked for, and the rules hold the correction to the event.
+  claim if succeeds {
+    audit.new_event(old state, state, id) is some(event)
+      and event.seen == taken.revision
+      and (step, event.change) is (:resolve, :resolved(told))
+        | (:close, :closed(told))
+        | (:reopen, :reopened(told))
+      and told.correction == correction_id
+      and told.note == taken.note
+  }
+
+  var score = state.score_to_change(id), correction = state.correction(id, correction_id)
+  score.check_seen(taken.revision, correction.changed_in)
+  if state.cut_after(id, correction.finding.anchor, taken.revision) is some(revision) {
+    fail error.conflict("it lost bars in revision {revision}, so look again", code: "stale")
+  }
+
+  score.touch_staff(correction.finding.staff)
+  correction.take_step(step, score.revision)
+  handling = Handling { correction: correction_id, note: taken.note }
+  change: Change = match step {
+    :resolve => :resolved(handling)
+    :close => :closed(handling)
+    :reopen => :reopened(handling)
+  }
+
+  state.corrections.put((id, correction_id), correction)
+  state.record(tx, id, score, change, taken.revision)
 }
 
 fn show_history(

@@ -5,6 +5,7 @@ import server/http { Request, Response, SignedIn }
 import server/saved_state { Tx }
 import server/verbs { Verbs }
 import ./access
+import ./audit
 import ./history { Agreement, Revision }
 import ./score { PartNumber }
 import ./state { database, State }
@@ -26,18 +27,43 @@ fn agree(
 ) -> Response {
   database.write(request, caller, (state, tx) => {
     access.permit(state, tx, :agree)
-    var score = state.score_to_change(id)
-    score.agree(number, seen.revision, tx.user_id, tx.now)
-    if state.unclosed_in_part(id, score.part(number)) > 0 {
-      fail error.conflict(
-        "part {number} has corrections that aren't closed",
-        code: "unclosed_corrections",
-      )
-    }
-
-    state.record(tx, id, score, :agreed(Agreement { part: number }), seen.revision)
+    agree_part(edit state, tx, id, number, seen)
     http.json_of(200, views.score_view(state, id))
   })
+}
+
+spec fn can_agree(state: State, id: Str, number: PartNumber, seen: Seen) -> Bool {
+  state.scores.row(id) is some(score)
+    and score.released is none
+    and score.parts.get(number - 1) is some(part)
+    and part.agreement is none
+    and part.changed_in <= seen.revision <= score.revision
+    and every correction_id: Text {
+      if state.corrections.row((id, correction_id)) is some(found) {
+        found.status is :closed or not part.staves.has(found.finding.staff)
+      }
+    }
+}
+
+fn agree_part(edit state: State, tx: Tx, id: Str, number: PartNumber, seen: Seen) {
+  claim succeeds == can_agree(old state, id, number, seen)
+  claim if succeeds {
+    audit.new_event(old state, state, id) is some(event)
+      and event.seen == seen.revision
+      and event.change is :agreed(agreement)
+      and agreement.part == number
+  }
+
+  var score = state.score_to_change(id)
+  score.agree(number, seen.revision, tx.user_id, tx.now)
+  if state.unclosed_in_part(id, score.part(number)) > 0 {
+    fail error.conflict(
+      "part {number} has corrections that aren't closed",
+      code: "unclosed_corrections",
+    )
+  }
+
+  state.record(tx, id, score, :agreed(Agreement { part: number }), seen.revision)
 }
 
 fn release(caller: SignedIn<Text>, request: Request, id: Str) -> Response {

@@ -88,6 +88,13 @@ pub fn State.unclosed_in_score(self, id: Str) -> Int {
 }
 
 pub fn State.unclosed_in_part(self, score_id: Str, part: Part) -> Int {
+  claim result >= 0
+  claim (result == 0) == every id: Text {
+    if @corrections.row((score_id, id)) is some(found) {
+      found.status is :closed or not part.staves.has(found.finding.staff)
+    }
+  }
+
   part.staves.sum(staff => @corrections.count_by(it => it.unclosed_on_staff, (score_id, staff)))
 }
 

@@ -1,6 +1,6 @@
 // Checks an event against what really changed, for `State.rules`. These compare the rows before and
 // after a change, and don't call the code that made it.
-import ./history { Event, Stamp }
+import ./history { Change, Event, Stamp }
 import ./score { Score }
 import ./state { State }
 
@@ -151,6 +151,58 @@ pub spec fn corrections_keep_their_music(before: State, after: State) -> Bool {
               now.points_at(earlier.finding.anchor, number)
                 == was.points_at(earlier.finding.anchor, number_before(event, number))
             }))
+    }
+  }
+}
+
+// Whether an earlier event changed what a later one acts on.
+spec fn gets_in_the_way(state: State, id: Str, earlier: Event, later: Change) -> Bool {
+  moved_bars = earlier.change is :bars_inserted(_) | :bars_deleted(_)
+  match later {
+    :raised(_) | :bars_inserted(_) | :bars_deleted(_) => moved_bars
+    :resolved(handling) | :closed(handling) | :reopened(handling) => {
+      earlier.change.correction() == handling.correction
+        or (state.corrections.row((id, handling.correction)) is some(correction)
+          and earlier.cuts(correction.finding.anchor))
+    }
+    :agreed(agreement) => moved_bars
+      or (earlier.change.correction() is some(correction_id)
+        and state.corrections.row((id, correction_id)) is some(correction)
+        and state.scores.row(id) is some(score)
+        and score.parts.get(agreement.part - 1) is some(part)
+        and part.staves.has(correction.finding.staff))
+    :created(_) | :released => false
+  }
+}
+
+// Rule 5 as a proofreader sees it, in the history and not in the revisions that the code compares:
+// nothing that got in a request's way happened after the revision that it named.
+pub spec fn nobody_missed_a_change(before: State, after: State) -> Bool {
+  every key: (Text, Int) {
+    if before.history.row(key) is some(earlier)
+        and new_event(before, after, key.0) is some(event)
+        and gets_in_the_way(before, key.0, earlier, event.change) {
+      event.seen is some(seen) and key.1 <= seen
+    }
+  }
+}
+
+// What that rests on: bars, corrections and parts each know their latest event.
+pub spec fn remembers_its_history(state: State) -> Bool {
+  every key: (Text, Int) {
+    if state.history.row(key) is some(event) {
+      state.scores.row(key.0) is some(score)
+        and key.1 <= score.revision
+        and (if event.change is :bars_inserted(_) | :bars_deleted(_) {
+          key.1 <= score.renumbered_in and every part in score.parts { key.1 <= part.changed_in }
+        })
+        and if event.change.correction() is some(correction_id) {
+          state.corrections.row((key.0, correction_id)) is some(correction)
+            and key.1 <= correction.changed_in
+            and every part in score.parts {
+              key.1 <= part.changed_in or not part.staves.has(correction.finding.staff)
+            }
+        }
     }
   }
 }

@@ -24,7 +24,19 @@ pub type Anchor { ids: List<Span> }
 pub Anchor is store.Row, Equal
 
 pub fn Anchor.overlaps(self, other: Anchor) -> Bool {
-  @ids.any(own => other.ids.any(span => max(own.first, span.first) <= min(own.last, span.last)))
+  claim result == any id: Int { covers(@ids, id) and covers(other.ids, id) }
+
+  for own in @ids {
+    for span in other.ids {
+      lowest = max(own.first, span.first)
+      if lowest <= min(own.last, span.last) {
+        prove covers(@ids, lowest) and covers(other.ids, lowest)
+        return true
+      }
+    }
+  }
+
+  false
 }
 
 // No two bars share an id, and new ids are unused. It isn't a claim of the type, because the store
@@ -167,6 +179,12 @@ pub fn Bars.is_deletion_from(self, was: Bars, span: Span) -> Bool {
 
 // Whether the anchor holds the bars that are at `span`, and no others.
 pub fn Bars.is_pinned_to(self, anchor: Anchor, span: Span) -> Bool {
+  claim if result and @is_sound() {
+    every number: Int {
+      @points_at(anchor, number) == (span.first <= number <= span.last)
+    }
+  }
+
   if not (1 <= span.first <= span.last <= @count()) { return false }
   pinned = spans.numbers_in(anchor.ids)
   wanted = Set.of(@ids[span.first - 1..span.last])

@@ -188,6 +188,7 @@ spec fn State.is_honestly_signed_off(self) -> Bool {
 
 pub proof fn new_state_is_valid() {
   claim State {}.has_sound_anchors() and State {}.is_honestly_signed_off()
+  claim audit.remembers_its_history(State {})
 }
 
 pub State is saved_state.Stored {
@@ -443,6 +444,10 @@ pub State is saved_state.Stored {
       proved require if before.is_honestly_signed_off() { after.is_honestly_signed_off() }
       proved require if before.has_sound_anchors() {
         audit.corrections_keep_their_music(before, after)
+      }
+
+      proved require if audit.remembers_its_history(before) {
+        audit.remembers_its_history(after) and audit.nobody_missed_a_change(before, after)
       }
     }
   }

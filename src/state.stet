@@ -301,6 +301,25 @@ pub State is saved_state.Stored {
     )
     proved require kept_outlines_stay
 
+    names_stay = scores.all_changes(before.scores, (_, old_score, now) => {
+      was = old_score else return true
+      now?.title == was.title
+        and every at, part in was.parts { now?.parts.get(at)?.name == part.name }
+    })
+
+    kept_names_stay = tx.keeps_rule("a score and its parts are never renamed", names_stay)
+    proved require kept_names_stay
+
+    // Otherwise a staff could go to print without anyone having agreed it.
+    staves_in_parts = scores.all_changes(before.scores, (_, was, new_score) => {
+      now = new_score else return true
+      was is not none
+        or every staff in 1..now.staves.size + 1 { now.parts.any(part => part.has_staff(staff)) }
+    })
+
+    kept_staves_in_parts = tx.keeps_rule("every staff of a new score is in a part", staves_in_parts)
+    proved require kept_staves_in_parts
+
     proofreaders_agree = role == :proofreader
       or scores.all_changes(before.scores, (_, was, new_score) => {
         now = new_score else return true

@@ -184,6 +184,19 @@ test "a score keeps its staves, and each part keeps its share of them" {
   expect rule_against_revision(with_duet(), "edda", score => score.staves.push("Harp")) == rule
 }
 
+test "a score and its parts are never renamed" {
+  rule = "a score and its parts are never renamed"
+  expect rule_against_revision(with_duet(), "edda", score => score.title = "Solo") == rule
+  expect rule_against_revision(with_duet(), "edda", score => score.parts[1].name = "Oboe") == rule
+}
+
+test "every staff of a new score is in a part" {
+  var score = duet()
+  _ = score.parts.remove(each(0, 1))
+  expect broken_rule(office(), "edda", state => state.add_score(by("edda"), "s", score, 8))
+    == "every staff of a new score is in a part"
+}
+
 test "only a proofreader agrees a part" {
   expect rule_against_revision(with_duet(), "pia", score => score.parts[1].agreement = signed) == ""
   expect rule_against_revision(

@@ -1,5 +1,5 @@
-import server/scenarios { anonymous, as_user, kill, start }
-import ./office { hire, signed_in, with_server }
+import server/scenarios { anonymous, as_user, kill, start, wait }
+import ./office { hire, signed_in, with_office, with_server }
 
 with scenarios
 
@@ -26,6 +26,18 @@ test "an invitation works once, and gives the role that the admin chose" {
     expect office.join("thief", code).status() >= 400
     expect signed_in("eno").get("/me").text_at("role") == "engraver"
     expect office.invite(ada, "Eno", "engraver").status() == 409
+  })
+}
+
+test "an invitation lasts for a week" {
+  with_server(() => {
+    ada = signed_in("ada")
+    prompt = office.invite(ada, "eno", "engraver").text_at("code")
+    late = office.invite(ada, "eve", "engraver").text_at("code")
+    wait(167h)
+    expect office.join("eno", prompt).status() == 204
+    wait(2h)
+    expect office.join("eve", late).status() == 403
   })
 }
 
@@ -65,6 +77,15 @@ test "someone who is dismissed can't get back in" {
 
     expect ada.delete("/people/{ada.get("/me").text_at("id")}").status() == 403
     expect ada.delete("/people/nobody").status() == 404
+  })
+}
+
+test "the work of someone who is dismissed stands, under their name" {
+  with_office(o => {
+    for part in 1..=3 { _ = o.agree(part) }
+    expect o.editor.delete("/people/{o.proofreader.get("/me").text_at("id")}").status() == 204
+    expect o.release().text_at("parts.0.agreed.by") == "pia"
+    expect o.editor.get("{o.score}/history").text_at("items.1.by") == "pia"
   })
 }
 

@@ -49,6 +49,16 @@ test "corrections are listed by score, part and staff" {
   })
 }
 
+test "a correction can't be reached through another score" {
+  with_office(o => {
+    path = o.raise(1, 4, 6)
+    other = "/scores/{o.editor.post("/scores", trio).text_at("id")}"
+    astray = path.replace(o.score, other)
+    expect refusal(o.engraver.post("{astray}/resolve", seen(1))) == "404 not_found"
+    expect refusal(o.engraver.get("{astray}/history")) == "404 not_found"
+  })
+}
+
 test "a correction is resolved and then closed, and can be reopened after either" {
   with_office(o => {
     path = o.raise(1, 4, 6)

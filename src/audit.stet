@@ -1,5 +1,5 @@
-// Checks an event against what really changed, for `State.rules`. These compare the rows before and
-// after a change, and don't call the code that made it.
+// Checks an event against what really changed, for `State.rules`. The plain functions run before
+// each change is saved. The spec functions never run, and say what's proved to follow from them.
 import ./history { Change, Event, Stamp }
 import ./score { Score }
 import ./state { State }
@@ -93,7 +93,7 @@ pub fn spares_other_parts(after: State, id: Str, was: Score, now: Score, event: 
 pub fn tells_of_cancellations(was: Score?, now: Score, event: Event) -> Bool {
   listed = event.canceled_agreements
   (every at in 1..listed.size { listed[at - 1] < listed[at] })
-    and (listed.all(number => 1 <= number <= now.parts.size))
+    and listed.all(number => 1 <= number <= now.parts.size)
     and every at, part in now.parts {
       listed.has(at + 1) == (was?.parts.get(at)?.agreement is not none and part.agreement is none)
     }
@@ -151,6 +151,22 @@ pub spec fn corrections_keep_their_music(before: State, after: State) -> Bool {
               now.points_at(earlier.finding.anchor, number)
                 == was.points_at(earlier.finding.anchor, number_before(event, number))
             }))
+    }
+  }
+}
+
+// The code and the claims both ask `Event.cuts` whether a correction lost a bar. This says that
+// it's right about each event that's saved.
+pub spec fn losses_are_told(before: State, after: State) -> Bool {
+  every key: (Text, Text) {
+    if before.corrections.row(key) is some(correction)
+        and before.bars.row(key.0) is some(was)
+        and new_event(before, after, key.0) is some(event) {
+      anchor = correction.finding.anchor
+      event.cuts(anchor)
+        == (event.change is :bars_deleted(span) and any number: Int {
+          span.first <= number <= span.last and was.points_at(anchor, number)
+        })
     }
   }
 }

@@ -462,7 +462,7 @@ pub State is saved_state.Stored {
       proved require if before.has_sound_anchors() { after.has_sound_anchors() }
       proved require if before.is_honestly_signed_off() { after.is_honestly_signed_off() }
       proved require if before.has_sound_anchors() {
-        audit.corrections_keep_their_music(before, after)
+        audit.corrections_keep_their_music(before, after) and audit.losses_are_told(before, after)
       }
 
       proved require if audit.remembers_its_history(before) {

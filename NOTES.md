@@ -22,7 +22,8 @@
    resolves, closes or reopens a correction, or agrees a part, that changed after they looked.
 6. Only proofreaders raise, close, reopen and agree. Only engravers resolve and change bars. Only
    editors create and release.
-7. Every change to a score is in its history for good, and a released score never changes.
+7. Every change to a score is in its history for good, truthfully and under its author's name. A
+   released score never changes.
 
 ## Other rules
 - Every staff has to be in a part, and parts may share a staff. A score's title, staves and parts
@@ -32,8 +33,10 @@
   bars too, so they're in the right place when that happens.
 - Bars that are inserted where others were deleted are new music, and inherit no corrections.
 - One proofreader's agreement is enough, and agreeing a part that's already agreed is refused.
-- A request with several faults is refused for the first of these: the wrong role, a released score,
-  no such correction or part, the revision that it names, and then what it asks for.
+- A well-formed request with several faults is refused for the first of these: the wrong role, a
+  released score, no such correction or part, the revision that it names, and then what it asks for.
+- A deletion that was saved before events kept their deleted bars outdates every correction in its
+  score, for a request that names an earlier revision.
 - An invitation works once, within a week. Inviting the same name to the same role replaces it.
 - Dismissing someone ends their sessions for good. Their work, including their agreements, stands.
   An admin can't be dismissed.

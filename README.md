@@ -76,26 +76,47 @@ everything. Bars, staves and parts are numbered from 1.
   name has up to 200 characters, and a correction or a note 4,000.
 
 ## What's proved
-For every route, and checked again before each change is saved:
+For every route, and checked again before each change is saved (`State.rules`):
 - An engraver never closes a correction. Only the role in the table above can create, raise,
   resolve, close, reopen, edit bars, agree or release, and nobody's role changes.
-- A score is released only with every part agreed and every correction closed, and then never
-  changes.
-- A change to bars or to a correction cancels agreement on every part that it touches.
-- A correction is never removed, reworded or pinned somewhere else.
-- Each change to a score adds an event under its author's name, and no event is edited or removed.
+- A correction is never removed, reworded or pinned somewhere else. Bars are only inserted and
+  deleted: they're never reordered, and a deleted one never comes back.
+- A part is agreed only with its corrections closed. A score is released only with every part agreed
+  and every correction closed, and then never changes.
+- A change to bars or to a correction cancels agreement on every part that it touches, and nothing
+  else cancels an agreement.
+- Nothing is raised, stepped, inserted, deleted or agreed on a revision that's outdated for it.
+- Each change to a score adds one event, with its author and time, that says what happened and which
+  agreements that canceled. No event is edited or removed. The name on a correction, an agreement or
+  a release is its caller's.
+- Every staff is in a part, and a score's title, staves and parts never change.
 
-For the functions that do the work:
-- A correction is pinned to exactly the bars asked for, and never by outdated numbers. Through any
-  insertion or deletion it points at just those of them that remain, and is shown at their numbers.
-- A correction leaves the agreement on other parts alone.
-- A part isn't agreed if it changed after the revision that the proofreader names.
-- A score that's fit to print can be released.
+For every route, but not checked as the server runs, so only of data that these rules have kept since
+it was empty:
+- Through any change, a correction points at just those of its bars that remain.
+- No agreed part or released score ever has an unclosed correction.
+- When a request is carried out, the history has no event after the revision that it names which
+  changed what it acts on. A deletion changes just the corrections that lose a bar to it.
 
-The proofs trust the server library's store and sign-in.
+For the function behind each of raising, stepping, editing bars, agreeing and releasing:
+- It succeeds if the request is valid and up to date, and refuses it otherwise.
+- What it records is what was asked for: the revision, bars, staff, text, step, note and part.
+
+And a correction is shown at the numbers that its bars have now.
+
+### Where the proofs stop
+- They trust the server library's store and sign-in, and say nothing of a request that panics or
+  runs out of time. That one saves nothing.
+- The rules see the revision that an event records, and not the request. That it's the one that was
+  sent is proved of today's functions, so a new route needs that claim too.
+- They end at what's saved. Apart from a correction's bar numbers, they don't cover a reply.
 
 ## What's only tested
-That the routes pass the right values to those functions; refusing to agree a part with unclosed
-corrections; refusing an outdated step on a correction; what events and lists say; accounts; and
-behavior under races, crashes and disk faults. src/paper.tests compares the server with a
-pencil-and-paper model, and test/largest.py runs the largest score through the built program.
+That each URL reaches the right function with the request's values, and lets in its own role; which
+status and code a refusal has; that a new score is the one that was sent; what replies, lists and
+pages of history show; accounts; and behavior under races, crashes and disk faults.
+
+src/paper.tests compares the server with a pencil-and-paper model. Six people work on two scores,
+often from outdated revisions, and it checks each exact refusal, both scores after every request,
+and every history after a restart. src/state.tests breaks each of the checked rules on purpose, and
+test/largest.py runs the largest score through the built program.

@@ -91,8 +91,8 @@ For every route, and checked again before each change is saved (`State.rules`):
   a release is its caller's.
 - Every staff is in a part, and a score's title, staves and parts never change.
 
-For every route, but not checked as the server runs, so only of data that these rules have kept since
-it was empty:
+For every route, but not checked as the server runs, so only of data that has followed these rules
+from the start:
 - Through any change, a correction points at just those of its bars that remain.
 - No agreed part or released score ever has an unclosed correction.
 - When a request is carried out, the history has no event after the revision that it names which
@@ -105,8 +105,8 @@ For the function behind each of raising, stepping, editing bars, agreeing and re
 And a correction is shown at the numbers that its bars have now.
 
 ### Where the proofs stop
-- They trust the server library's store and sign-in, and say nothing of a request that panics or
-  runs out of time. That one saves nothing.
+- They trust the server library's store and sign-in.
+- They don't rule out a panic or a timeout. A change that meets one is saved whole or not at all.
 - The rules see the revision that an event records, and not the request. That it's the one that was
   sent is proved of today's functions, so a new route needs that claim too.
 - They end at what's saved. Apart from a correction's bar numbers, they don't cover a reply.

@@ -1,6 +1,7 @@
 // These tests break each rule in `State.rules` on purpose. The routes never do, so nothing else
 // would notice if a rule were weakened or removed.
 
+import tasks
 import ./correction { Finding, Status }
 import ./history { Agreement, Handling, Raising, Stamp }
 import ./score { Part }
@@ -491,4 +492,29 @@ test "nobody acts on something that changed after they looked" {
     == needs_latest
   expect rule_against_seen(with_deleted_bar(8), "pia", seen, state => close_slip(edit state))
     == if seen == 2 or seen == 3 { "" } else { rule }
+}
+
+// Every other change waits while a step asks this, and the step is refused if it takes too long.
+test "a correction in many pieces is soon checked against deletions in many pieces" {
+  set_time_limit(120s)
+
+  // Bars that are inserted one at a time at the same place are each a piece of their own.
+  var state = State {}, bars = Bars(1)
+  for _ in 0..9_000 { bars.insert(1, 1) }
+  anchor = bars.pin(1, 9_000)
+  span = bar_range(9_001, 9_500)
+  for revision in 2..=500 {
+    for _ in 0..span.size() { bars.insert(span.first, 1) }
+    state.history.insert(("s", revision), Event {
+      by: "eno",
+      at: Moment.epoch(),
+      change: :bars_deleted(span),
+      deleted_bars: bars.pin(span.first, span.last),
+    })
+
+    bars.delete(span.first, span.size())
+  }
+
+  limits = tasks.Limits { cpu: :total(500ms) }
+  expect tasks.isolated(limits: limits, () => state.cut_after("s", anchor, 1)) is none
 }

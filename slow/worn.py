@@ -1,0 +1,67 @@
+#!/usr/bin/env python3
+"""Checks that no request about a score gets slow, however much its bars have been edited.
+
+It takes a few minutes, so the gate leaves it out. Run it after `stet build`:
+
+    PROGRAM=tmp/main PORT=8099 slow/worn.py
+"""
+import os
+import sys
+import tempfile
+
+sys.path.append(os.path.join(os.path.dirname(__file__), "..", "test"))
+from service import call, hire, log_in, print_slowest, read_all, slowest, start
+
+BARS, CORRECTIONS, DELETIONS = 9_999, 200, 60_000
+MAX_SECONDS = 0.5  # Every other change waits for a change, and one that takes a second is refused.
+
+folder = tempfile.TemporaryDirectory()
+os.environ["DATA"] = folder.name
+server = start()
+try:
+    editor = log_in("ada")
+    proofreader, engraver = hire(editor, "pia", "proofreader"), hire(editor, "eno", "engraver")
+    score = "/scores/" + call(editor, "POST", "/scores", {
+        "title": "Air",
+        "bars": 1,
+        "staves": ["Flute"],
+        "parts": [{"name": "Flute", "staves": [1]}],
+    })["id"]
+    revision = 1
+
+    def change(token, path, **body):
+        global revision
+        reply = call(token, "POST", f"{score}/{path}", {"revision": revision, **body})
+        revision = reply["revision"]
+        return reply
+
+    # No two neighboring bars came in together, so a correction is in as many pieces as it can be.
+    for _ in range(BARS - 1):
+        change(engraver, "bars/insert", at=1, count=1)
+    corrections = [
+        change(proofreader, "corrections", staff=1, first_bar=1, last_bar=BARS, text="Add a slur")
+        for _ in range(CORRECTIONS)
+    ]
+    for _ in range(DELETIONS):
+        change(engraver, "bars/insert", at=1, count=1)
+        change(engraver, "bars/delete", at=1, count=1)
+
+    # Each is resolved from the oldest revision that's allowed, which is before every deletion.
+    for correction in corrections:
+        path = f"corrections/{correction['id']}"
+        change(engraver, f"{path}/resolve", revision=correction["revision"])
+        assert change(proofreader, f"{path}/close")["bars"] == [{"first": 1, "last": BARS}]
+        assert len(read_all(editor, f"{score}/{path}/history")) == 3
+
+    assert len(read_all(editor, f"{score}/corrections")) == CORRECTIONS
+    assert len(read_all(editor, f"{score}/history")) == revision
+    assert change(engraver, "bars/delete", at=2, count=BARS - 1)["bars"] == 1
+    change(proofreader, "parts/1/agree")
+    assert call(editor, "POST", f"{score}/release")["released"]["by"] == "ada"
+
+    print_slowest()
+    assert max(slowest.values()) < MAX_SECONDS
+finally:
+    server.kill()
+    server.wait()
+    folder.cleanup()

@@ -1,0 +1,55 @@
+"""Helpers for scripts that start the built server and call it."""
+import http.client
+import json
+import os
+import subprocess
+import time
+
+PASSWORD = "a long password"
+slowest = {}
+
+
+def start():
+    env = dict(os.environ, ADMIN_NAME="ada", ADMIN_PASSWORD=PASSWORD)
+    server = subprocess.Popen([os.environ["PROGRAM"]], env=env, stdout=subprocess.PIPE)
+    assert server.stdout.readline(), "the server didn't start"
+    return server
+
+
+def call(token, method, path, body=None):
+    connection = http.client.HTTPConnection("127.0.0.1", int(os.environ["PORT"]), timeout=60)
+    headers = {"content-type": "application/json"}
+    if token:
+        headers["authorization"] = f"Bearer {token}"
+    began = time.monotonic()
+    connection.request(method, path, body and json.dumps(body), headers)
+    response = connection.getresponse()
+    text = response.read()
+    route = method + " " + "/".join(word for word in path.split("?")[0].split("/") if word.isalpha())
+    slowest[route] = max(slowest.get(route, 0), time.monotonic() - began)
+    connection.close()
+    assert response.status < 300, (method, path, response.status, text)
+    return json.loads(text or "null")
+
+
+def read_all(token, path):
+    items, cursor = [], ""
+    while cursor is not None:
+        page = call(token, "GET", f"{path}?limit=200&from={cursor}")
+        items, cursor = items + page["items"], page["next"]
+    return items
+
+
+def log_in(name):
+    return call(None, "POST", "/login", {"name": name, "password": PASSWORD})["token"]
+
+
+def hire(admin, name, role):
+    code = call(admin, "POST", "/people", {"name": name, "role": role})["code"]
+    call(None, "POST", "/join", {"code": code, "password": PASSWORD})
+    return log_in(name)
+
+
+def print_slowest():
+    for route, seconds in slowest.items():
+        print(f"{seconds * 1000:6.0f} ms  {route}")

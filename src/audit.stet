@@ -155,8 +155,8 @@ pub spec fn corrections_keep_their_music(before: State, after: State) -> Bool {
   }
 }
 
-// The code and the claims both ask `Event.cuts` whether a correction lost a bar. This says that
-// it's right about each event that's saved.
+// The other claims ask `Event.cuts` whether a correction lost a bar. This says that it's right
+// about each event that's saved.
 pub spec fn losses_are_told(before: State, after: State) -> Bool {
   every key: (Text, Text) {
     if before.corrections.row(key) is some(correction)

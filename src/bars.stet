@@ -23,17 +23,27 @@ pub Bars is store.Row, Equal
 pub type Anchor { ids: List<Span> }
 pub Anchor is store.Row, Equal
 
-pub fn Anchor.overlaps(self, other: Anchor) -> Bool {
-  claim result == any id: Int { covers(@ids, id) and covers(other.ids, id) }
+pub spec fn Anchor.overlaps(self, other: Anchor) -> Bool {
+  any id: Int { covers(@ids, id) and covers(other.ids, id) }
+}
 
-  for own in @ids {
-    for span in other.ids {
-      lowest = max(own.first, span.first)
-      if lowest <= min(own.last, span.last) {
-        prove covers(@ids, lowest) and covers(other.ids, lowest)
-        return true
-      }
-    }
+// An anchor's ids in order, for comparing it with many others. An anchor may have a span for each
+// of its bars, so comparing every pair of spans would be too slow.
+pub type SortedAnchor { ids: List<Int> }
+  claim @ids.is_sorted()
+
+pub fn Anchor.sorted(self) -> SortedAnchor {
+  claim every id: Int { result.ids.has(id) == covers(@ids, id) }
+
+  SortedAnchor { ids: spans.numbers_in(@ids).keys().sorted() }
+}
+
+pub fn SortedAnchor.overlaps(self, other: Anchor) -> Bool {
+  claim result == any id: Int { @ids.has(id) and covers(other.ids, id) }
+
+  for span in other.ids {
+    at = @ids.partition_point(id => id < span.first)
+    if at < @ids.size and @ids[at] <= span.last { return true }
   }
 
   false

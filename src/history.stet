@@ -46,7 +46,7 @@ pub data Event {
 }
 
 // Whether it deleted any of the anchor's bars. A deletion that didn't keep its bars may have.
-pub fn Event.cuts(self, anchor: Anchor) -> Bool {
+pub spec fn Event.cuts(self, anchor: Anchor) -> Bool {
   if @change is not :bars_deleted(_) { return false }
   deleted = @deleted_bars else return true
   deleted.overlaps(anchor)

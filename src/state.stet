@@ -118,8 +118,12 @@ pub fn State.cut_after(self, score_id: Str, anchor: Anchor, seen: Revision) -> I
     }
   }
 
+  pinned = anchor.sorted()
   for key in deletions {
-    if key.1 > seen and @history.get(key) is some(event) and event.cuts(anchor) { return key.1 }
+    if key.1 > seen and @history.get(key) is some(event) {
+      deleted = event.deleted_bars else return key.1
+      if pinned.overlaps(deleted) { return key.1 }
+    }
   }
 
   none

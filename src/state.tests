@@ -494,6 +494,16 @@ test "nobody acts on something that changed after they looked" {
     == if seen == 2 or seen == 3 { "" } else { rule }
 }
 
+test "a deletion that was saved without its bars is taken to have cut every correction" {
+  var state = State {}
+  for at, change in [Change.bars_inserted(bar_range(1, 1)), :bars_deleted(bar_range(1, 1))] {
+    state.history.insert(("s", at + 2), Event { by: "eno", at: Moment.epoch(), change })
+  }
+
+  expect state.cut_after("s", Bars(10).pin(4, 6), 1) == 3
+  expect state.cut_after("s", Bars(10).pin(4, 6), 3) is none
+}
+
 // Every other change waits while a step asks this, and the step is refused if it takes too long.
 test "a correction in many pieces is soon checked against deletions in many pieces" {
   set_time_limit(120s)

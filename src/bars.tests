@@ -59,3 +59,11 @@ test "the rules accept no edit that reorders bars, or would let an id be used ag
   expect not Bars { ids: [0, 3], next_id: 3 }.is_deletion_from(was, second)
   expect not Bars { ids: [], next_id: 4 }.is_deletion_from(was, Span { first: 1, last: 3 })
 }
+
+test "the rules accept no insertion whose bars share an id, with each other or with later ones" {
+  was = Bars { ids: [0, 1], next_id: 2 }
+  middle = Span { first: 2, last: 3 }
+  expect Bars { ids: [0, 2, 3, 1], next_id: 4 }.is_insertion_into(was, middle)
+  expect not Bars { ids: [0, 2, 3, 1], next_id: each(2, 3) }.is_insertion_into(was, middle)
+  expect not Bars { ids: [0, 2, 2, 1], next_id: 4 }.is_insertion_into(was, middle)
+}

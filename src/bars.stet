@@ -162,6 +162,8 @@ pub fn Bars.delete(edit self, at: BarNumber, count: BarCount) {
 
 // Whether these are the earlier bars in the same order, with bars that were never used at `span`.
 pub fn Bars.is_insertion_into(self, was: Bars, span: Span) -> Bool {
+  claim if result and was.is_sound() { @is_sound() }
+
   1 <= span.first <= span.last <= @count()
     and @count() == was.count() + span.size()
     and @next_id >= was.next_id
@@ -178,6 +180,8 @@ pub fn Bars.is_insertion_into(self, was: Bars, span: Span) -> Bool {
 
 // Whether these are the earlier bars in the same order, without those that were at `span`.
 pub fn Bars.is_deletion_from(self, was: Bars, span: Span) -> Bool {
+  claim if result and was.is_sound() { @is_sound() }
+
   1 <= span.first <= span.last <= was.count()
     and @count() == was.count() - span.size()
     and @count() >= 1

@@ -160,20 +160,20 @@ pub fn Bars.delete(edit self, at: BarNumber, count: BarCount) {
 
 // The rest are for `State.rules`, which checks what a route saves without trusting the code above.
 
-// Whether these are the earlier bars in the same order, with bars that were never used at `span`.
+// Whether these are the earlier bars in the same order, with the next unused ids at `span`.
 pub fn Bars.is_insertion_into(self, was: Bars, span: Span) -> Bool {
   claim if result and was.is_sound() { @is_sound() }
 
   1 <= span.first <= span.last <= @count()
     and @count() == was.count() + span.size()
-    and @next_id >= was.next_id
+    and @next_id == was.next_id + span.size()
     and every at, id in @ids {
       if at + 1 < span.first {
         id == was.ids[at]
       } else if at + 1 > span.last {
         id == was.ids[at - span.size()]
       } else {
-        id >= was.next_id
+        id == was.next_id + (at + 1 - span.first)
       }
     }
 }

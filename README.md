@@ -98,9 +98,9 @@ from the start:
 - When a request is carried out, the history has no event after the revision that it names which
   changed what it acts on. A deletion changes just the corrections that lose a bar to it.
 
-For the function behind each of raising, stepping, editing bars, agreeing and releasing:
+For the function behind each of creating, raising, stepping, editing bars, agreeing and releasing:
 - It succeeds if the request is valid and up to date, and refuses it otherwise.
-- What it records is what was asked for: the revision, bars, staff, text, step, note and part.
+- What it records is what was asked for: the score, revision, bars, staff, text, step, note and part.
 
 And a correction is shown at the numbers that its bars have now.
 
@@ -113,8 +113,8 @@ And a correction is shown at the numbers that its bars have now.
 
 ## What's only tested
 That each URL reaches the right function with the request's values, and lets in its own role; which
-status and code a refusal has; that a new score is the one that was sent; what replies, lists and
-pages of history show; accounts; and behavior under races, crashes and disk faults.
+status and code a refusal has; what replies, lists and pages of history show; accounts; and behavior
+under races, crashes and disk faults.
 
 src/paper.tests compares the server with a pencil-and-paper model. Six people work on two scores,
 often from outdated revisions, and it checks each exact refusal, both scores after every request,

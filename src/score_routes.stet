@@ -1,11 +1,12 @@
 // Creating scores, and looking them up.
 import json { Json }
 import server/http { Created, Reply, Request, Response, SignedIn }
+import server/saved_state { Tx }
 import server/verbs { Verbs }
 import ./access
 import ./bars { BarCount }
 import ./score { max_parts, max_staves, Name, Part, Score, StaffNumber }
-import ./state { database }
+import ./state { State, database }
 import ./views { EventView, Page, Paging, ScoreView }
 
 pub fn add_routes(edit router: http.Router<Text>) {
@@ -25,11 +26,40 @@ data NewScore is Json { title: Name, bars: BarCount, staves: Staves, parts: NewP
 fn create(caller: SignedIn<Text>, request: Request, new: NewScore) -> Response {
   database.write(request, caller, (state, tx) => {
     access.permit(state, tx, :create_score)
-    parts = new.parts.map(part => Part { name: part.name, staves: part.staves })
     id = tx.new_id()
-    state.add_score(tx, id, Score(new.title, new.staves, parts), new.bars)
+    create_score(edit state, tx, id, new)
     Created(views.score_view(state, id)).respond()
   })
+}
+
+spec fn can_create(new: NewScore) -> Bool {
+  (every part in new.parts {
+    not part.staves.is_empty()
+      and part.staves.all_distinct(staff => staff)
+      and every staff in part.staves { staff <= new.staves.size }
+  })
+    and every staff in 1..new.staves.size + 1 {
+      new.parts.any(part => part.staves.any(own => own == staff))
+    }
+}
+
+fn create_score(edit state: State, tx: Tx, id: Str, new: NewScore) {
+  claim succeeds == can_create(new)
+
+  // It's the score that was sent. If a part were left out, printing wouldn't wait for it.
+  claim if succeeds {
+    state.scores.row(id) is some(score)
+      and state.bars.row(id)?.count() == new.bars
+      and score.title == new.title
+      and score.staves == new.staves
+      and score.parts.size == new.parts.size
+      and every at, part in new.parts {
+        score.parts[at].name == part.name and score.parts[at].staves == part.staves
+      }
+  }
+
+  parts = new.parts.map(part => Part { name: part.name, staves: part.staves })
+  state.add_score(tx, id, Score(new.title, new.staves, parts), new.bars)
 }
 
 fn show(_: SignedIn<Text>, request: Request, id: Str) -> ScoreView {

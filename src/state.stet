@@ -350,11 +350,12 @@ pub State is saved_state.Stored {
       tx.keeps_rule("a change cancels the agreement on every part that it touches", changes_cancel)
     proved require kept_changes_cancel
 
-    agreed_when_clean = scores.all_changes(before.scores, (id, was, new_score) => {
+    agreed_when_clean = scores.all_changes(before.scores, (id, old_score, new_score) => {
       now = new_score else return true
+      was = old_score else return now.parts.all(part => part.agreement is none)
       every at, part in now.parts {
         part.agreement is none
-          or part.agreement == was?.parts.get(at)?.agreement
+          or part.agreement == was.parts.get(at)?.agreement
           or after.unclosed_in_part(id, part) == 0
       }
     })

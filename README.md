@@ -89,7 +89,8 @@ For every route, and checked again before each change is saved (`State.rules`):
 - Each change to a score adds one event, with its author and time, that says what happened and which
   agreements that canceled. No event is edited or removed. The name on a correction, an agreement or
   a release is its caller's.
-- Every staff is in a part, and a score's title, staves and parts never change.
+- Every staff is in a part, and a correction is raised on one of its score's staves. A score's
+  title, staves and parts never change.
 
 For every route, but not checked as the server runs, so only of data that has followed these rules
 from the start:

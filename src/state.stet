@@ -239,6 +239,18 @@ pub State is saved_state.Stored {
       tx.keeps_rule("a correction is never removed, moved or reworded", findings_stay)
     proved require kept_findings_stay
 
+    // Otherwise no part would show it, and it could never be closed.
+    staff_exists = corrections.all_changes(before.corrections, ((id, _), was, now) => {
+      was is not none
+        or (now is some(correction)
+          and scores.get(id) is some(score)
+          and correction.finding.staff <= score.staves.size)
+    })
+
+    kept_staff_exists =
+      tx.keeps_rule("a correction is raised on one of its score's staves", staff_exists)
+    proved require kept_staff_exists
+
     engravers_never_close = role != :engraver
       or corrections.all_new_values(
         before.corrections,

@@ -127,6 +127,14 @@ test "a correction is never removed, moved or reworded" {
   expect rule_against("pia", slip(:open), slip(:open, bar: 2)) == rule
 }
 
+test "a correction is raised on one of its score's staves" {
+  finding = Finding { ..slip(:open).finding, staff: 3 }
+  expect broken_rule(with_duet(), "pia", state => {
+    state.corrections.insert(("s", "c"), Correction { finding, changed_in: 2 })
+    revise(edit state, "pia", _ => {}, :raised(Raising { ..raising, staff: 3 }))
+  }) == "a correction is raised on one of its score's staves"
+}
+
 test "each step of a correction is taken by its own role" {
   rule = "each step of a correction is taken by its own role"
   expect rule_against("pia", none, slip(:open)) == ""

@@ -103,14 +103,15 @@ For the function behind each of creating, raising, stepping, editing bars, agree
 - It succeeds if the request is valid and up to date, and refuses it otherwise.
 - What it records is what was asked for: the score, revision, bars, staff, text, step, note and part.
 
-And a correction is shown at the numbers that its bars have now.
+And a correction that's shown by itself has its status, its score's latest revision, and the numbers
+that its bars have in that revision. For one in a list, that's only tested.
 
 ### Where the proofs stop
 - They trust the server library's store and sign-in.
 - They don't rule out a panic or a timeout. A change that meets one is saved whole or not at all.
 - The rules see the revision that an event records, and not the request. That it's the one that was
   sent is proved of today's functions, so a new route needs that claim too.
-- They end at what's saved. Apart from a correction's bar numbers, they don't cover a reply.
+- They end at what's saved. Apart from those three fields of a correction, they don't cover a reply.
 
 ## What's only tested
 That each URL reaches the right function with the request's values, and lets in its own role; which

@@ -77,6 +77,17 @@ pub data CorrectionView is Json {
 }
 
 pub fn find_correction(state: State, score_id: Str, id: Str) -> CorrectionView {
+  // Its reader will name this revision when they act on these bars and this status.
+  claim if succeeds {
+    state.scores.row(score_id)?.revision == result.revision
+      and state.corrections.row((score_id, id)) is some(saved)
+      and result.status == saved.status
+      and state.bars.row(score_id) is some(bars)
+      and every number: Int {
+        covers(result.bars, number) == bars.points_at(saved.finding.anchor, number)
+      }
+  }
+
   correction = state.correction(score_id, id)
   correction_view(state, state.score(score_id), state.bars_of(score_id), id, correction)
 }

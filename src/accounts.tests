@@ -1,3 +1,4 @@
+import tasks
 import server/scenarios { anonymous, as_user, kill, start, wait }
 import ./office { hire, signed_in, with_office, with_server }
 
@@ -26,6 +27,19 @@ test "an invitation works once, and gives the role that the admin chose" {
     expect office.join("thief", code).status() >= 400
     expect signed_in("eno").get("/me").text_at("role") == "engraver"
     expect office.invite(ada, "Eno", "engraver").status() == 409
+  })
+}
+
+test "when two people race to use an invitation, only the winner's password works" {
+  with_server(() => {
+    code = office.invite(signed_in("ada"), "eno", "engraver").text_at("code")
+    names = ["eno", "thief"]
+    replies = simulate(only: [], () => tasks.map_index(2, i => office.join(names[i], code)))
+    expect replies.map(reply => reply.status()).sorted() == [204, 403]
+    for i, name in names {
+      login = anonymous().post("/login", "name=eno&password={name}+password", :form)
+      expect login.status() == if replies[i].status() == 204 { 200 } else { 401 }
+    }
   })
 }
 
@@ -77,6 +91,24 @@ test "someone who is dismissed can't get back in" {
 
     expect ada.delete("/people/{ada.get("/me").text_at("id")}").status() == 403
     expect ada.delete("/people/nobody").status() == 404
+  })
+}
+
+test "a login that races a dismissal leaves no way in" {
+  with_office(o => {
+    id = o.proofreader.get("/me").text_at("id")
+    replies = simulate(only: [], () => tasks.map_index(2, i => if i == 0 {
+      anonymous().post("/login", `{"name":"pia","password":"pia password"}`)
+    } else {
+      o.editor.delete("/people/{id}")
+    }))
+
+    expect replies[1].status() == 204
+    if replies[0].status() == 200 {
+      expect as_user("pia").with_login(replies[0]).get("/me").status() == 401
+    } else {
+      expect replies[0].status() == 403
+    }
   })
 }
 

@@ -1,15 +1,27 @@
 # Notes
 
 ## Open questions
+- **How is an admin who leaves, or whose password is stolen, shut out?** Here they can't be. They
+  can go on releasing scores, and inviting and dismissing people. Starting with a new `ADMIN_NAME`
+  only adds a second admin. It could dismiss the earlier ones instead.
+- **Should a release name the revision that the editor saw?** SPEC.md only asks that every part is
+  agreed as it now stands. Here a release ignores its body, even a `revision`, so it goes through if
+  bars were deleted and the parts agreed again after the editor looked. It could get 409 `stale`.
+- **Should a dismissed proofreader's agreements count toward a release?** Here they do. Dismissal
+  could cancel them in the scores that aren't released.
 - **Can a score change after its release?** SPEC.md doesn't say. Here a release is final, since the
   printer may already have the score. A second edition is a new score.
 - **May a proofreader close a correction that no engraver has resolved?** SPEC.md says that they
   close it "then", so no. An engraver resolves one that was raised by mistake, with a note.
 - **Can one person have two roles?** Not here, and a role never changes, or an engraver could close
-  a correction by changing hats.
+  a correction by changing hats. But that's kept by account. An engraver who's invited again as a
+  proofreader can close their own fixes, and the admin can use an invitation's code themselves.
+  Stopping that would take sign-in through the publisher's own staff directory.
 - **Has a correction changed when its bars are edited?** SPEC.md doesn't say. Here it has if any of
   its own bars were deleted, since the fix that the proofreader checked may have gone with them. It
-  hasn't if bars were inserted, even among its own, since it still points at the same music.
+  hasn't if bars were inserted, even among its own, since it still points at the same music. So
+  if the fix was to insert a missing bar, and that bar is deleted again, a close from before the
+  deletion still goes through. Any edit of bars could outdate every correction instead.
 
 ## Rules that must always hold
 1. A correction keeps pointing at the music that it was pinned to, whatever bars are inserted or
@@ -40,6 +52,8 @@
 - An invitation works once, within a week. Inviting the same name to the same role replaces it.
 - Dismissing someone ends their sessions for good. Their work, including their agreements, stands.
   An admin can't be dismissed.
+- `ADMIN_PASSWORD` is only an admin's first password, so changing the setting doesn't reset it.
+- A token lasts 30 days, and each person can have 20. A password needs at least 8 characters.
 - A name is never used again. Someone who forgets their password or changes jobs is dismissed, and
   invited under a new name. The admin can't set anyone's password.
 - The staff are trusted not to fill the server, so there's no quota on scores or corrections.

@@ -8,7 +8,8 @@ and printing waits until every instrument's part is agreed.
     ADMIN_NAME=ada ADMIN_PASSWORD='a long password' tmp/main
 
 It listens on `HOST` and `PORT` (127.0.0.1:8080), and keeps its data in the folder `DATA` (data/).
-The admin is an editor who also invites and dismisses everyone else.
+The admin is an editor who also invites and dismisses everyone else. Back up the data before an
+upgrade, since an older build refuses to start on data with fields that it doesn't know.
 
 ## A first session
     api=127.0.0.1:8080
@@ -121,4 +122,5 @@ under races, crashes and disk faults.
 src/paper.tests compares the server with a pencil-and-paper model. Six people work on two scores,
 often from outdated revisions, and it checks each exact refusal, both scores after every request,
 and every history after a restart. src/state.tests breaks each of the checked rules on purpose, and
-test/largest.py runs the largest score through the built program.
+test/largest.py runs the largest score through the built program. slow/worn.py, which is run by
+hand, checks that requests stay quick after 130,000 edits to a score's bars.

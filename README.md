@@ -102,7 +102,7 @@ from the start:
 
 For the function behind each of creating, raising, stepping, editing bars, agreeing and releasing:
 - It succeeds if the request is valid and up to date, and refuses it otherwise.
-- What it records is what was asked for: the score, revision, bars, staff, text, step, note and part.
+- It records what was asked for: the score, revision, bars, staff, text, step, note and part.
 
 And a correction that's shown by itself has its status, its score's latest revision, and the numbers
 that its bars have in that revision. For one in a list, that's only tested.

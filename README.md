@@ -31,7 +31,7 @@ upgrade, since an older build refuses to start on data with fields that it doesn
     post $eno $slip/resolve '{"revision":3,"note":"Slur added"}'    # It's at bars 6 to 8 now.
     post $pia $slip/close '{"revision":4}'
     post $pia $score/parts/1/agree '{"revision":5}'
-    post $ada $score/release ''
+    post $ada $score/release '{"revision":6}'
 
 ## The API
 Send the token from `/login` as `Authorization: Bearer TOKEN`. Everyone who is signed in can read
@@ -45,7 +45,7 @@ everything. Bars, staves and parts are numbered from 1.
 | `POST /scores/:id/corrections/:id/close`, `…/reopen` | proofreader | the same |
 | `POST /scores/:id/bars/insert`, `…/delete` | engraver | `revision`, `at` (the first new or deleted bar), `count` |
 | `POST /scores/:id/parts/:number/agree` | proofreader | `revision` |
-| `POST /scores/:id/release` | editor | |
+| `POST /scores/:id/release` | editor | `revision` |
 | `GET /scores`, `/scores/:id` | all | |
 | `GET /scores/:id/corrections`, `…/:id` | all | Filter the list by `?part=`, `?staff=` or `?status=` |
 | `GET /scores/:id/history`, `/scores/:id/corrections/:id/history` | all | |
@@ -60,7 +60,8 @@ everything. Bars, staves and parts are numbered from 1.
 - **Revisions.** Each change makes a new revision of its score. In a request, `revision` is the one
   that you were reading. You get 409 `stale` if what you're acting on has changed since: the bar
   numbers, the correction or the part. A correction changes when it takes a step or loses a bar,
-  but not when it only moves. Other people's work elsewhere doesn't get in your way.
+  but not when it only moves. Other people's work elsewhere doesn't get in your way. But a release
+  is about the whole score, so it has to name the latest revision, even if that's just an agreement.
 - **Where a correction is.** Its `bars` is a list of ranges in today's numbers. If two bars are
   inserted at 5, a correction at 4–6 is at 4 and 7–8.
 - **Deleted bars.** A correction keeps the bars that it has left, and `deleted_bars` counts the

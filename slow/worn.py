@@ -57,7 +57,7 @@ try:
     assert len(read_all(editor, f"{score}/history")) == revision
     assert change(engraver, "bars/delete", at=2, count=BARS - 1)["bars"] == 1
     change(proofreader, "parts/1/agree")
-    assert call(editor, "POST", f"{score}/release")["released"]["by"] == "ada"
+    assert change(editor, "release")["released"]["by"] == "ada"
 
     print_slowest()
     assert max(slowest.values()) < MAX_SECONDS

@@ -101,7 +101,7 @@ pub fn tells_of_cancellations(was: Score?, now: Score, event: Event) -> Bool {
 
 // Whether the event's author had seen the latest change to what they acted on.
 pub fn is_up_to_date(before: State, id: Str, event: Event) -> Bool {
-  if event.change is :created(_) | :released { return true }
+  if event.change is :created(_) { return true }
   score = before.scores.get(id) else return false
   seen = event.seen else return false
   seen <= score.revision and match event.change {
@@ -115,6 +115,7 @@ pub fn is_up_to_date(before: State, id: Str, event: Event) -> Bool {
         and score.parts.get(agreement.part - 1) is some(part)
         and part.changed_in <= seen
     }
+    :released => seen == score.revision
     else => score.renumbered_in <= seen
   }
 }
@@ -187,7 +188,8 @@ spec fn gets_in_the_way(state: State, id: Str, earlier: Event, later: Change) ->
         and state.scores.row(id) is some(score)
         and score.parts.get(agreement.part - 1) is some(part)
         and part.staves.has(correction.finding.staff))
-    :created(_) | :released => false
+    :released => true
+    :created(_) => false
   }
 }
 

@@ -33,17 +33,20 @@ pub const trio =
     + `"parts":[{"name":"Flute 1","staves":[1]},{"name":"Flute 2","staves":[1]},`
     + `{"name":"Piano","staves":[2,3]}]}`
 
-// One person in each role, and the path of a new copy of `trio`.
+pub const air =
+  `{"title":"Air","bars":32,"staves":["Flute"],"parts":[{"name":"Flute","staves":[1]}]}`
+
+// One person in each role, and the path of a new score.
 pub data Office { editor: TestClient, proofreader: TestClient, engraver: TestClient, score: Text }
 
-pub fn with_office(scene: fn(Office)) {
+pub fn with_office(outline: Str = trio, scene: fn(Office)) {
   with_server(() => {
     editor = signed_in("ada")
     scene(Office {
       editor,
       proofreader: hire(editor, "pia", "proofreader"),
       engraver: hire(editor, "eno", "engraver"),
-      score: "/scores/{editor.post("/scores", trio).text_at("id")}",
+      score: "/scores/{editor.post("/scores", outline).text_at("id")}",
     })
   })
 }
@@ -98,4 +101,8 @@ pub fn Office.agreed(self) -> List<Int> {
   [1, 2, 3].filter(part => shown.json_at("parts.{part - 1}.agreed") != "null")
 }
 
-pub fn Office.release(self) -> Reply { @editor.post("{@score}/release", "") }
+pub fn Office.release_at(self, revision: Int) -> Reply {
+  @editor.post("{@score}/release", seen(revision))
+}
+
+pub fn Office.release(self) -> Reply { @release_at(@revision()) }

@@ -116,6 +116,7 @@ fn Paper.do_job(edit self, job: Job, seen: Int) -> Touched {
       Touched {}
     }
     :release => {
+      @check_log(seen, _ => true)
       refuse_if(@marks.any(mark => mark.status != "closed"), "409 unclosed_corrections")
       refuse_if(@agreed_in.size < 3, "409 parts_not_agreed")
       @released_in = @log.size + 1
@@ -148,7 +149,7 @@ fn Remote.send(self, client: TestClient, job: Job, revision: Int) -> Reply {
     :insert(at, count) => ("bars/insert", bar_edit(at, count, revision))
     :delete(at, count) => ("bars/delete", bar_edit(at, count, revision))
     :agree(part) => ("parts/{part}/agree", seen(revision))
-    :release => ("release", "")
+    :release => ("release", seen(revision))
   }
 
   client.post("{@path}/{path}", body)
@@ -345,7 +346,7 @@ test "the sessions meet every refusal, and each kind of job is both late and too
     var papers = two_papers()
     for order in session(seed) {
       edit paper = papers[order.score]
-      is_late = order.seen < paper.log.size and order.job is not :release
+      is_late = order.seen < paper.log.size
       kind = "{order.job}".cut('(').0
       outcome = paper.attempt(order)
       if is_late and outcome.starts_with("2") { _ = late.add(kind) }
@@ -354,7 +355,9 @@ test "the sessions meet every refusal, and each kind of job is both late and too
     }
   }
 
-  expect late.size == 7 and too_late == late
+  // A release that's late at all is too late.
+  expect late.size == 7 and too_late.size == 8
+  expect too_late.difference(late).keys() == ["{Job.release}"]
   expect outcomes.keys().sorted() == [
     "200",
     "201",

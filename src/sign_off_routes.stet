@@ -66,10 +66,10 @@ fn agree_part(edit state: State, tx: Tx, id: Str, number: PartNumber, seen: Seen
   state.record(tx, id, score, :agreed(Agreement { part: number }), seen.revision)
 }
 
-fn release(caller: SignedIn<Text>, request: Request, id: Str) -> Response {
+fn release(caller: SignedIn<Text>, request: Request, id: Str, seen: Seen) -> Response {
   database.write(request, caller, (state, tx) => {
     access.permit(state, tx, :release)
-    release_score(edit state, tx, id)
+    release_score(edit state, tx, id, seen)
     http.json_of(200, views.score_view(state, id))
   })
 }
@@ -84,11 +84,20 @@ spec fn is_fit_to_print(state: State, id: Str) -> Bool {
     }
 }
 
-fn release_score(edit state: State, tx: Tx, id: Str) {
-  claim succeeds == is_fit_to_print(old state, id)
+fn release_score(edit state: State, tx: Tx, id: Str, seen: Seen) {
+  claim succeeds
+    == (is_fit_to_print(old state, id) and (old state).scores.row(id)?.revision == seen.revision)
   claim if succeeds { state.scores.row(id)?.released is not none }
+  claim if succeeds {
+    audit.new_event(old state, state, id) is some(event)
+      and event.seen == seen.revision
+      and event.change is :released
+  }
 
   var score = state.score_to_change(id)
+
+  // A release is about the whole score, so any change outdates it.
+  score.check_seen(seen.revision, changed_in: score.revision)
   if state.unclosed_in_score(id) > 0 {
     fail error.conflict(
       "the score has corrections that aren't closed",
@@ -97,5 +106,5 @@ fn release_score(edit state: State, tx: Tx, id: Str) {
   }
 
   score.release(tx.user_id, tx.now)
-  state.record(tx, id, score, :released)
+  state.record(tx, id, score, :released, seen.revision)
 }

@@ -1,6 +1,6 @@
 import tasks
 import server/scenarios
-import ./office { bar_edit, finding, refusal, seen, trio, with_office }
+import ./office { air, bar_edit, finding, refusal, seen, trio, with_office }
 
 with scenarios
 
@@ -92,11 +92,54 @@ test "an editor releases a score once every part is agreed as it stands" {
 
     for part in 1..=3 { _ = o.agree(part) }
     for client in [o.proofreader, o.engraver] {
-      expect refusal(client.post("{o.score}/release", "")) == "403 wrong_role"
+      expect refusal(client.post("{o.score}/release", seen(o.revision()))) == "403 wrong_role"
     }
 
     expect o.release().text_at("released.by") == "ada"
     expect o.editor.get("/scores").json_at("items.0.is_released") == "true"
+  })
+}
+
+test "an editor can't release a score that was cut and agreed again after they looked" {
+  with_office(air, o => {
+    _ = o.agree(1)
+    _ = o.edit_bars("delete", 9, 8)
+    agreed = o.agree(1)
+    expect refusal(o.release_at(each(2, 3))) == "409 stale"
+    expect refusal(o.release_at(5)) == "400 no_such_revision"
+    for body in ["", `{}`, seen(0)] {
+      reply = o.editor.post("{o.score}/release", body)
+      expect reply.status() == 400
+      expect reply.body == o.proofreader.post("{o.score}/parts/1/agree", body).body
+    }
+
+    expect o.revision() == 4 and o.editor.get(o.score).body == agreed.body
+    expect agreed.json_at("released") == "null"
+
+    printed = o.release_at(4)
+    expect printed.status() == 200 and printed.int_at("bars") == 24
+    expect printed.text_at("released.by") == "ada" and printed.int_at("released.revision") == 5
+  })
+}
+
+test "a release is refused for its role, a released score, its revision and then its parts" {
+  with_office(air, o => {
+    expect refusal(o.release_at(1)) == "409 parts_not_agreed"
+    expect refusal(o.release_at(2)) == "400 no_such_revision"
+    _ = o.agree(1)
+    expect refusal(o.release_at(1)) == "409 stale"
+    expect refusal(o.proofreader.post("{o.score}/release", seen(1))) == "403 wrong_role"
+    expect o.release_at(2).status() == 200
+    expect refusal(o.release_at(each(1, 4))) == "409 released"
+    expect refusal(o.proofreader.post("{o.score}/release", seen(1))) == "403 wrong_role"
+  })
+}
+
+test "a release is refused for its revision before its unclosed corrections" {
+  with_office(air, o => {
+    _ = o.raise(1, 4, 6)
+    expect refusal(o.release_at(1)) == "409 stale"
+    expect refusal(o.release_at(2)) == "409 unclosed_corrections"
   })
 }
 
@@ -125,7 +168,7 @@ test "when a release races a correction and a new bar, it succeeds only if they 
   with_office(o => {
     for part in 1..=3 { _ = o.agree(part) }
     replies = simulate(only: [], () => tasks.map_index(3, i => match i {
-      0 => o.release()
+      0 => o.release_at(4)
       1 => o.proofreader.post("{o.score}/corrections", finding(1, 5, 5))
       else => o.engraver.post("{o.score}/bars/insert", bar_edit(1, 1, 1))
     }))
@@ -133,5 +176,24 @@ test "when a release races a correction and a new bar, it succeeds only if they 
     was_changed = replies[1].status() == 201 or replies[2].status() == 200
     expect replies[0].status() == if was_changed { 409 } else { 200 }
     expect (o.editor.get(o.score).json_at("released") == "null") == was_changed
+  })
+}
+
+test "when a release races a deletion and a new agreement, only the bars that were seen are printed" {
+  with_office(air, o => {
+    _ = o.agree(1)
+    replies = simulate(only: [], () => tasks.map_index(3, i => match i {
+      0 => o.engraver.post("{o.score}/bars/delete", bar_edit(9, 8, 2))
+      1 => o.proofreader.post("{o.score}/parts/1/agree", seen(3))
+      else => o.release_at(2)
+    }))
+
+    shown = o.editor.get(o.score)
+    if replies[2].status() == 200 {
+      expect shown.int_at("bars") == 32 and shown.int_at("released.revision") == 3
+    } else {
+      expect refusal(replies[2]) == "409 stale"
+      expect shown.int_at("bars") == 24 and shown.json_at("released") == "null"
+    }
   })
 }

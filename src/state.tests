@@ -502,6 +502,22 @@ test "nobody acts on something that changed after they looked" {
     == if seen == 2 or seen == 3 { "" } else { rule }
 }
 
+test "a release has to name the latest revision, even if that was only an agreement" {
+  var before = with_agreed_duet()
+  revise(edit before, "pia", score => score.parts[1].agreement = Stamp { ..signed, revision: 3 })
+  seen: Int? = each(none, some(1), some(2), some(3), some(4))
+  broken = rule_against_seen(before, "edda", seen, state => {
+    revise(edit state, "edda", score => score.released = Stamp {
+      ..signed,
+      revision: 4,
+      by: "edda",
+    })
+  })
+
+  expect broken
+    == if seen == 3 { "" } else { "nobody acts on something that changed after they looked" }
+}
+
 test "a deletion that was saved without its bars is taken to have cut every correction" {
   var state = State {}
   for at, change in [Change.bars_inserted(bar_range(1, 1)), :bars_deleted(bar_range(1, 1))] {

@@ -45,8 +45,8 @@ try:
         assert change(proofreader, f"corrections/{correction}/close")["deleted_bars"] == BARS - 2
     for part in range(1, PARTS + 1):
         change(proofreader, f"parts/{part}/agree")
-    assert call(editor, "POST", f"{score}/release")["released"]["by"] == "ada"
-    assert len(read_all(editor, f"{score}/history")) == revision + 1
+    assert change(editor, "release")["released"]["by"] == "ada"
+    assert len(read_all(editor, f"{score}/history")) == revision
     assert len(read_all(editor, f"{score}/corrections/{ids[0]}/history")) == 3
     assert read_all(editor, "/scores")[0]["is_released"]
 

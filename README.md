@@ -11,6 +11,22 @@ It listens on `HOST` and `PORT` (127.0.0.1:8080), and keeps its data in the fold
 The admin is an editor who also invites and dismisses everyone else. Back up the data before an
 upgrade, since an older build refuses to start on data with fields that it doesn't know.
 
+### Replacing the admin
+If the admin leaves, or their password is lost or stolen, stop the server. Start it with a name that
+nobody here has had, even in an invitation:
+
+    ADMIN_NAME=bea ADMIN_PASSWORD='another long password' tmp/main
+
+Before it serves a request, that adds bea and dismisses every earlier admin for good. Their work
+stands under their names. No request can dismiss an admin.
+
+Then log in as bea, and check that `/people` shows the old admin as `dismissed`. If the name had been
+used, or the password was refused, the server still starts, and the old admin is still in charge.
+
+After a theft, look through the rest of `/people` too. Everyone whom the old admin invited stays,
+whether or not they've joined, so dismiss anyone whom the thief may have invited. That includes a
+colleague who hadn't joined by then, since the thief could have made a new code for their name.
+
 ## A first session
     api=127.0.0.1:8080
     field() { python3 -c "import json, sys; print(json.load(sys.stdin)['$1'])"; }

@@ -7,6 +7,7 @@ import server/auth
 import server/http { Anyone, Created, NoLimit, Reply, Request, Response, SignedIn, Staff }
 import server/members
 import server/password_reset
+import server/saved_state { Draft, Tx }
 import server/verbs { Verbs }
 import ./people { Person, Role }
 import ./state { database, State }
@@ -29,18 +30,29 @@ pub fn add_routes(edit router: http.Router<Text>) {
   })
 }
 
-// Adds the editor whom ADMIN_NAME and ADMIN_PASSWORD describe, unless that's been done already.
+// Adds the editor whom ADMIN_NAME and ADMIN_PASSWORD describe, unless that name has been used. The
+// same change dismisses every earlier admin, so both happen or neither does.
 pub fn add_admin() {
   members.add_admin_from_env_with(
     "ADMIN_NAME",
     "ADMIN_PASSWORD",
     database,
     role: admin_rank,
-    (draft, admin) => draft.state.people.insert(admin.id, Person {
-      name: admin.name,
-      role: :editor,
-    }),
+    (Draft { state, tx }, admin) => {
+      state.people.insert(admin.id, Person { name: admin.name, role: :editor })
+      dismiss_other_admins(edit tx, admin.id)
+    },
   )
+}
+
+// No admin outranks another, so this acts on the authority of whoever started the server.
+fn dismiss_other_admins(edit tx: Tx, successor: Str) {
+  accounts = tx.members.list().items
+  for member in accounts {
+    if member.role == admin_rank and member.id != successor {
+      members.disable(edit tx, member.id, members.allowed_by_app(), database)
+    }
+  }
 }
 
 type Standing = invited | active | dismissed

@@ -1,6 +1,6 @@
 import tasks
-import server/scenarios { anonymous, as_user, kill, start, wait }
-import ./office { hire, signed_in, with_office, with_server }
+import server/scenarios { TestClient, anonymous, as_user, kill, power_loss, start, wait }
+import ./office { air, hire, refusal, seen, signed_in, with_office, with_server }
 
 with scenarios
 
@@ -127,5 +127,131 @@ test "a new password ends the old sessions" {
     changed = ada.post("/me/password", `{"old_password":"ada password","password":"a better one"}`)
     expect ada.get("/me").status() == 401
     expect as_user("ada").with_login(changed).get("/me").status() == 200
+  })
+}
+
+fn start_with_admin(name: Str) {
+  start(["ADMIN_NAME={name}", "ADMIN_PASSWORD={name} password"])
+}
+
+fn try_login(name: Str) -> scenarios.Reply {
+  anonymous().post("/login", "name={name}&password={name}+password", :form)
+}
+
+// What /people shows, as in "ada active, zed invited". It's sorted here, since the server's order
+// depends on its clock.
+fn standings(reader: TestClient) -> Text {
+  shown = reader.get("/people")
+  List
+    .filled_by(shown.int_at("people.size"), at => {
+      "{shown.text_at("people.{at}.name")} {shown.text_at("people.{at}.standing")}"
+    })
+    .sorted()
+    .join(", ")
+}
+
+test "a start that adds an admin dismisses the earlier one, and nobody else" {
+  with_office(air, o => {
+    zed = office.invite(o.editor, "zed", "editor")
+    eve = office.invite(o.editor, "eve", "engraver")
+    ed = hire(o.editor, "ed", "editor")
+    _ = o.agree(1)
+    start_with_admin("bea")
+    expect o.editor.get("/me").status() == 401 and o.release_at(2).status() == 401
+    expect refusal(try_login("ada")) == "403 shut_out"
+
+    bea = signed_in("bea")
+    expect standings(bea)
+      == "ada dismissed, bea active, ed active, eno active, eve invited, pia active, zed invited"
+    expect o.proofreader.get("{o.score}/history").text_at("items.0.by") == "ada"
+    expect ed.post("{o.score}/release", seen(2)).status() == 200
+    expect office.join("eve", eve.text_at("code")).status() == 204
+    expect bea.delete("/people/{zed.text_at("id")}").status() == 204
+    expect refusal(office.join("zed", zed.text_at("code"))) == "403 bad_code"
+  })
+}
+
+test "no request brings a replaced admin back, or dismisses the new one" {
+  with_server(() => {
+    ada = signed_in("ada").with_header("idempotency-key", "zed")
+    expect office.invite(ada, "zed", "editor").status() == 201
+    start_with_admin("bea")
+    expect office.invite(ada, "zed", "editor").status() == 401
+
+    bea = signed_in("bea")
+    expect office.invite(bea, "ada", "editor").status() == 409
+    expect bea.delete("/people/{bea.get("/me").text_at("id")}").status() == 403
+    expect standings(bea) == "ada dismissed, bea active, zed invited"
+  })
+}
+
+test "a start with a used name, or with none, dismisses nobody and brings nobody back" {
+  with_office(air, o => {
+    _ = office.invite(o.editor, "eve", "editor")
+    zed = office.invite(o.editor, "zed", "editor")
+    start_with_admin("bea")
+    bea = signed_in("bea")
+    expect bea.delete("/people/{zed.text_at("id")}").status() == 204
+    for name in ["ada", "Ada", "eno", "eve", "zed", "bea", "BEA", ""] {
+      if name == "" { start(["ADMIN_NAME=", "ADMIN_PASSWORD="]) } else { start_with_admin(name) }
+      expect o.editor.get("/me").status() == 401 and refusal(try_login("ada")) == "403 shut_out"
+      expect office.invite(bea, "eve", "editor").status() == 201
+      expect o.engraver.get("/me").text_at("role") == "engraver"
+      expect office.invite(o.engraver, "eve", "editor").status() == 403
+      expect standings(bea)
+        == "ada dismissed, bea active, eno active, eve invited, pia active, zed dismissed"
+    }
+  })
+}
+
+test "a start whose name or password is refused keeps the admin, and can be tried again" {
+  (name, password) =
+    each(("bea", "short"), ("bea", ""), ("bea", "password"), ("bea ", "bea password"))
+  with_server(() => {
+    ada = signed_in("ada")
+    start(["ADMIN_NAME={name}", "ADMIN_PASSWORD={password}"])
+    expect office.invite(ada, "zed", "editor").status() == 201
+    expect standings(ada) == "ada active, zed invited"
+
+    start_with_admin("bea")
+    expect standings(signed_in("bea")) == "ada dismissed, bea active, zed invited"
+  })
+}
+
+test "an admin who replaced another is replaced in turn" {
+  with_server(() => {
+    for name in ["bea", "cyd", "bea"] { start_with_admin(name) }
+    cyd = signed_in("cyd")
+    expect standings(cyd) == "ada dismissed, bea dismissed, cyd active"
+    expect office.invite(cyd, "zed", "editor").status() == 201
+  })
+}
+
+test "whatever fails as an admin is replaced, just one of the two can work" {
+  with_server(() => {
+    ada = signed_in("ada")
+    pia = hire(ada, "pia", "proofreader")
+    simulate(() => {
+      start_with_admin("bea")
+
+      // Otherwise the start after a crash could finish a replacement that was half done.
+      start(["ADMIN_NAME=", "ADMIN_PASSWORD="])
+    })
+
+    shown = standings(pia)
+    if shown == "ada active, pia active" {
+      expect office.invite(ada, "zed", "editor").status() == 201
+    } else {
+      expect shown == "ada dismissed, bea active, pia active"
+      expect ada.get("/me").status() == 401
+      expect office.invite(signed_in("bea"), "zed", "editor").status() == 201
+    }
+
+    power_loss()
+    start([])
+    expect standings(pia) == "{shown}, zed invited"
+
+    start_with_admin("bea")
+    expect refusal(try_login("ada")) == "403 shut_out" and try_login("bea").status() == 200
   })
 }

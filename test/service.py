@@ -9,14 +9,15 @@ PASSWORD = "a long password"
 slowest = {}
 
 
-def start():
-    env = dict(os.environ, ADMIN_NAME="ada", ADMIN_PASSWORD=PASSWORD)
+def start(admin="ada"):
+    env = dict(os.environ, ADMIN_NAME=admin, ADMIN_PASSWORD=PASSWORD)
     server = subprocess.Popen([os.environ["PROGRAM"]], env=env, stdout=subprocess.PIPE)
     assert server.stdout.readline(), "the server didn't start"
     return server
 
 
-def call(token, method, path, body=None):
+def call(token, method, path, body=None, refused=None):
+    """Returns the reply, which has to be a success, or else have the status in `refused`."""
     connection = http.client.HTTPConnection("127.0.0.1", int(os.environ["PORT"]), timeout=60)
     headers = {"content-type": "application/json"}
     if token:
@@ -28,7 +29,8 @@ def call(token, method, path, body=None):
     route = method + " " + "/".join(word for word in path.split("?")[0].split("/") if word.isalpha())
     slowest[route] = max(slowest.get(route, 0), time.monotonic() - began)
     connection.close()
-    assert response.status < 300, (method, path, response.status, text)
+    is_expected = response.status == refused if refused else response.status < 300
+    assert is_expected, (method, path, response.status, text)
     return json.loads(text or "null")
 
 

@@ -103,7 +103,8 @@ For every route, and checked again before each change is saved (`State.rules`):
   and every correction closed, and then never changes.
 - A change to bars or to a correction cancels agreement on every part that it touches, and nothing
   else cancels an agreement.
-- Nothing is raised, stepped, inserted, deleted or agreed on a revision that's outdated for it.
+- Nothing is raised, stepped, inserted, deleted or agreed on a revision that's outdated for it. A
+  score is released only on its latest revision.
 - Each change to a score adds one event, with its author and time, that says what happened and which
   agreements that canceled. No event is edited or removed. The name on a correction, an agreement or
   a release is its caller's.
@@ -115,7 +116,8 @@ from the start:
 - Through any change, a correction points at just those of its bars that remain.
 - No agreed part or released score ever has an unclosed correction.
 - When a request is carried out, the history has no event after the revision that it names which
-  changed what it acts on. A deletion changes just the corrections that lose a bar to it.
+  changed what it acts on. A deletion changes just the corrections that lose a bar to it. For a
+  release, there's no later event at all.
 
 For the function behind each of creating, raising, stepping, editing bars, agreeing and releasing:
 - It succeeds if the request is valid and up to date, and refuses it otherwise.
@@ -123,6 +125,11 @@ For the function behind each of creating, raising, stepping, editing bars, agree
 
 And a correction that's shown by itself has its status, its score's latest revision, and the numbers
 that its bars have in that revision. For one in a list, that's only tested.
+
+The function that dismisses earlier admins, if it succeeds, has had the library disable every admin
+but the successor that it's given, and nobody else. That a start calls it for the new admin, in the
+change that adds them, is only tested. The compiler checks that no route uses a permission that would
+cover an admin, and that nothing calls the library to enable an account or change its rank.
 
 ### Where the proofs stop
 - They trust the server library's store and sign-in.
@@ -133,11 +140,13 @@ that its bars have in that revision. For one in a list, that's only tested.
 
 ## What's only tested
 That each URL reaches the right function with the request's values, and lets in its own role; which
-status and code a refusal has; what replies, lists and pages of history show; accounts; and behavior
+status and code a refusal has; what replies, lists and pages of history show; the rest of accounts,
+including that a replaced admin stays out and that a start always leaves a working one; and behavior
 under races, crashes and disk faults.
 
 src/paper.tests compares the server with a pencil-and-paper model. Six people work on two scores,
 often from outdated revisions, and it checks each exact refusal, both scores after every request,
 and every history after a restart. src/state.tests breaks each of the checked rules on purpose, and
 test/largest.py runs the largest score through the built program. slow/worn.py, which is run by
-hand, checks that requests stay quick after 130,000 edits to a score's bars.
+hand, checks that requests stay quick after 130,000 edits to a score's bars. test/upgrade.py starts
+the built program on data from an earlier build, with two admins and a released score.

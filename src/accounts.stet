@@ -47,6 +47,19 @@ pub fn add_admin() {
 
 // No admin outranks another, so this acts on the authority of whoever started the server.
 fn dismiss_other_admins(edit tx: Tx, successor: Str) {
+  claim before members.disable(_, id) { id != successor }
+  claim before members.disable(_, id) {
+    (old tx).members.list().items.any(member => member.id == id and member.role == admin_rank)
+  }
+
+  claim if succeeds {
+    every member in (old tx).members.list().items {
+      member.role != admin_rank
+        or member.id == successor
+        or members.disable(id: member.id) returned _
+    }
+  }
+
   accounts = tx.members.list().items
   for member in accounts {
     if member.role == admin_rank and member.id != successor {

@@ -17,6 +17,10 @@ import ./sign_off_routes
 import ./state { database }
 
 fn add_routes(edit router: http.Router<Text>) {
+  // Either permission would let a request dismiss an admin.
+  claim never uses members.allowed_by_app
+  claim never uses members.as_self
+
   accounts.add_routes(edit router)
   score_routes.add_routes(edit router)
   correction_routes.add_routes(edit router)

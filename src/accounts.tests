@@ -227,17 +227,20 @@ test "an admin who replaced another is replaced in turn" {
   })
 }
 
-test "whatever fails as an admin is replaced, just one of the two can work" {
+// Tries many faults, or just those in `replay`.
+fn expect_one_admin_after_faults(replay: Str = "") {
   with_server(() => {
     ada = signed_in("ada")
     pia = hire(ada, "pia", "proofreader")
-    simulate(() => {
+    simulate(replay: replay, () => {
       start_with_admin("bea")
 
       // Otherwise the start after a crash could finish a replacement that was half done.
       start(["ADMIN_NAME=", "ADMIN_PASSWORD="])
     })
 
+    // A store that started on a full disk is read-only until it notices that there's room.
+    wait(1m)
     shown = standings(pia)
     if shown == "ada active, pia active" {
       expect office.invite(ada, "zed", "editor").status() == 201
@@ -254,4 +257,13 @@ test "whatever fails as an admin is replaced, just one of the two can work" {
     start_with_admin("bea")
     expect refusal(try_login("ada")) == "403 shut_out" and try_login("bea").status() == 200
   })
+}
+
+test "whatever fails as an admin is replaced, just one of the two can work" {
+  set_time_limit(120s)
+  expect_one_admin_after_faults()
+}
+
+test "a replacement that meets a full disk and then a crash leaves a working admin" {
+  expect_one_admin_after_faults("disk_full(write, 1), crash(Disk.write_at, 1)")
 }

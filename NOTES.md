@@ -7,26 +7,31 @@ None.
 1. A correction keeps pointing at the music that it was pinned to, whatever bars are inserted or
    deleted.
 2. An engraver never closes a correction, not even by deleting its bars.
-3. An agreed part has no unclosed corrections. A score is never released unless every part is agreed
-   and every correction is closed.
-4. A change cancels the agreement on every part that it touches, and on no other.
+3. No part is agreed while a correction is unclosed on one of its staves. A score is never released
+   unless every part is agreed and every correction is closed on every staff.
+4. A change cancels the agreement on every part that it touches, and on no other. A step changes
+   just the staves that it's for, or nothing, and disturbs no part that has none of them.
 5. Nobody pins a correction or edits bars by numbers that changed after they looked. Nobody
-   resolves, closes or reopens a correction, or agrees a part, that changed after they looked. A
-   score is never released by someone who hadn't seen its latest revision.
+   resolves, closes or reopens a correction on a staff where it changed after they looked, or agrees
+   a part that did. A score is never released by someone who hadn't seen its latest revision.
 6. Only proofreaders raise, close, reopen and agree. Only engravers resolve and change bars. Only
    editors create and release.
 7. Every change to a score is in its history for good, truthfully and under its author's name. A
    released score never changes.
 8. Once an admin is replaced, they can never do anything again.
 9. No start of the server leaves it without a working admin, if it had one.
+10. A correction is closed on a staff only by a proofreader who had seen it resolved on that staff.
 
 ## Other rules
 - Every staff has to be in a part, and parts may share a staff. A score's title, staves and parts
   are fixed when it's created, and a score can't be deleted.
 - A score always keeps at least one bar.
-- A correction is resolved before it's closed, even one that was raised by mistake.
-- A resolved or a closed correction can be reopened, by any proofreader. Closed ones follow their
+- A correction is resolved on a staff before it's closed there, even if it was raised by mistake.
+- A resolved or a closed staff can be reopened, by any proofreader. Closed corrections follow their
   bars too, so they're in the right place when that happens.
+- A `staff` or `staves` that's null counts as left out.
+- Both `staff` and `staves`, neither, an empty list, a repeat or a number outside 1 to 200 makes a
+  request malformed. It gets a plain 400, and not `no_such_staff`, before its role is looked at.
 - Bars that are inserted where others were deleted are new music, and inherit no corrections.
 - Losing a bar outdates a correction, and an insertion doesn't, even if the inserted bar is later
   deleted. The part still needs a fresh agreement.
@@ -34,6 +39,7 @@ None.
 - A release is final, so a second edition is a new score.
 - A well-formed request with several faults is refused for the first of these: the wrong role, a
   released score, no such correction or part, the revision that it names, and then what it asks for.
+  So a step that's `stale` gets that even if it also names a staff that isn't the correction's.
 - A deletion that was saved before events kept their deleted bars outdates every correction in its
   score, for a request that names an earlier revision.
 - Each account has one role, which never changes. The admin is trusted to give each person one

@@ -1,5 +1,6 @@
 // Checks an event against what really changed, for `State.rules`. The plain functions run before
 // each change is saved. The spec functions never run, and say what's proved to follow from them.
+import ./correction { Progress, Status }
 import ./history { Change, Event, Stamp }
 import ./score { Score }
 import ./state { State }
@@ -29,17 +30,26 @@ pub fn tells_of_correction(
   event: Event,
 ) -> Bool {
   correction_id = event.change.correction() else return true
-  was = before.corrections.get((id, correction_id))?.status
+  was = before.corrections.get((id, correction_id))
   now = after.corrections.get((id, correction_id)) else return false
+  staves_are_told = every at, on in now.staves {
+    tells_of_staff(was?.staves.get(at)?.status, on, revision, event.change)
+  }
+
+  :raised(raising) = event.change else return staves_are_told
   finding = now.finding
-  now.changed_in == revision and match event.change {
-    :raised(raising) => was is none
-      and now.status is :open
-      and finding.staff == raising.staff
-      and finding.original_bars == raising.bars
-      and is_stamp_of(finding.raised, revision, event)
-      and after.bars.get(id) is some(bars)
-      and bars.is_pinned_to(finding.anchor, raising.bars)
+  staves_are_told
+    and was is none
+    and now.lowest_staff() == raising.staff
+    and finding.original_bars == raising.bars
+    and is_stamp_of(finding.raised, revision, event)
+    and after.bars.get(id) is some(bars)
+    and bars.is_pinned_to(finding.anchor, raising.bars)
+}
+
+fn tells_of_staff(was: Status?, now: Progress, revision: Int, change: Change) -> Bool {
+  now.changed_in == revision and match change {
+    :raised(_) => was is none and now.status is :open
     :resolved(_) => was is some(:open) and now.status is :resolved
     :closed(_) => was is some(:resolved) and now.status is :closed
     :reopened(_) => was is some(:resolved | :closed) and now.status is :open
@@ -75,14 +85,14 @@ pub fn tells_of_sign_off(was: Score?, now: Score, event: Event) -> Bool {
 // Whether the parts that the event doesn't touch kept their agreement, and weren't outdated.
 pub fn spares_other_parts(after: State, id: Str, was: Score, now: Score, event: Event) -> Bool {
   if event.change is :bars_inserted(_) | :bars_deleted(_) { return true }
-  staff = if event.change.correction() is some(correction_id) {
-    after.corrections.get((id, correction_id))?.finding.staff
+  handled = if event.change.correction() is some(correction_id) {
+    after.corrections.get((id, correction_id))
   } else {
     none
   }
 
   now.renumbered_in == was.renumbered_in and every at, earlier in was.parts {
-    (staff is some(touched) and earlier.staves.has(touched))
+    (handled is some(correction) and correction.staves.any(on => earlier.staves.has(on.staff)))
       or (now.parts.get(at) is some(part)
         and part.changed_in == earlier.changed_in
         and (earlier.agreement is none or part.agreement == earlier.agreement))
@@ -107,7 +117,7 @@ pub fn is_up_to_date(before: State, id: Str, event: Event) -> Bool {
   seen <= score.revision and match event.change {
     :resolved(handling) | :closed(handling) | :reopened(handling) => {
       before.corrections.get((id, handling.correction)) is some(correction)
-        and correction.changed_in <= seen
+        and correction.staves.all(on => on.changed_in <= seen)
         and before.cut_after(id, correction.finding.anchor, seen) is none
     }
     :agreed(agreement) => {
@@ -187,7 +197,7 @@ spec fn gets_in_the_way(state: State, id: Str, earlier: Event, later: Change) ->
         and state.corrections.row((id, correction_id)) is some(correction)
         and state.scores.row(id) is some(score)
         and score.parts.get(agreement.part - 1) is some(part)
-        and part.staves.has(correction.finding.staff))
+        and any on in correction.staves { part.staves.has(on.staff) })
     :released => true
     :created(_) => false
   }
@@ -216,9 +226,10 @@ pub spec fn remembers_its_history(state: State) -> Bool {
         })
         and if event.change.correction() is some(correction_id) {
           state.corrections.row((key.0, correction_id)) is some(correction)
-            and key.1 <= correction.changed_in
-            and every part in score.parts {
-              key.1 <= part.changed_in or not part.staves.has(correction.finding.staff)
+            and every on in correction.staves {
+              key.1 <= on.changed_in and every part in score.parts {
+                key.1 <= part.changed_in or not part.staves.has(on.staff)
+              }
             }
         }
     }

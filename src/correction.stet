@@ -2,6 +2,7 @@
 import error
 import json { Json }
 import unicode
+import server/store
 import ./bars { Anchor }
 import ./history { Revision, Stamp }
 import ./score { StaffNumber }
@@ -13,16 +14,36 @@ pub type Remark = Text
 pub type Status = open | resolved | closed
 pub Status is Json
 
-// What a proofreader found, and where. None of it changes afterward.
+// What a proofreader found, and in which bars. None of it changes afterward.
 pub data Finding {
-  staff: StaffNumber,
   anchor: Anchor,
   text: Remark,
   raised: Stamp,
   original_bars: Span,  // as they were numbered when it was raised
 }
 
-pub data Correction { finding: Finding, changed_in: Revision, status: Status = :open }
+// How far a correction has come on one of its staves.
+pub data Progress { staff: StaffNumber, changed_in: Revision, status: Status = :open }
+
+pub type ProgressByStaff = List<Progress>
+  where not it.is_empty() and every at in 1..it.size { it[at - 1].staff < it[at].staff }
+
+pub data Correction { finding: Finding, staves: ProgressByStaff }
+
+pub fn Correction.lowest_staff(self) -> StaffNumber { @staves[0].staff }
+
+// The status of the staff that's furthest behind.
+pub fn Correction.status(self) -> Status {
+  claim (result is :open) == any on in @staves { on.status is :open }
+  claim (result is :closed) == every on in @staves { on.status is :closed }
+
+  if @staves.any(on => on.status is :open) { return :open }
+  if @staves.any(on => on.status is :resolved) { :resolved } else { :closed }
+}
+
+pub spec fn Correction.is_closed_on(self, staves: [StaffNumber]) -> Bool {
+  every on in @staves { on.status is :closed or not staves.has(on.staff) }
+}
 
 pub type Step = resolve | close | reopen
 pub Step is Json
@@ -36,8 +57,32 @@ table status_after(step: Step, status: Status) -> Status? {
 }
 
 pub fn Correction.take_step(edit self, step: Step, revision: Revision) {
-  @status = status_after(step, @status)
-    else fail error.conflict("can't {step} a correction that is {@status}", code: "wrong_status")
+  status = status_after(step, @status())
+    else fail error.conflict("can't {step} a correction that is {@status()}", code: "wrong_status")
 
-  @changed_in = revision
+  @staves = @staves.map(on => Progress { staff: on.staff, changed_in: revision, status })
+}
+
+pub Correction is store.Row {
+  version = 2
+
+  fn upgrade(take old: CorrectionV1) -> Correction {
+    FindingV1 { staff, anchor, text, raised, original_bars } = take old.finding
+    Correction {
+      finding: Finding { anchor, text, raised, original_bars },
+      staves: [Progress { staff, changed_in: old.changed_in, status: old.status }],
+    }
+  }
+}
+
+// A correction as it was saved when each had just one staff.
+data CorrectionV1 { finding: FindingV1, changed_in: Revision, status: Status = :open }
+pub CorrectionV1 is store.Row
+
+data FindingV1 {
+  staff: StaffNumber,
+  anchor: Anchor,
+  text: Remark,
+  raised: Stamp,
+  original_bars: Span,
 }

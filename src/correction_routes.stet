@@ -1,4 +1,5 @@
 // Raising corrections, taking them through their steps, and looking them up.
+import bitset { BitSet }
 import error
 import json { Json }
 import server/http { Created, Reply, Request, Response, SignedIn }
@@ -7,7 +8,7 @@ import server/verbs { Verbs }
 import ./access
 import ./audit
 import ./bars { BarNumber }
-import ./correction { Correction, Finding, Remark, Status, Step }
+import ./correction { Correction, Finding, Progress, Remark, Status, Step }
 import ./history { Change, Handling, Raising, Revision, Stamp }
 import ./score { PartNumber, StaffNumber }
 import ./spans { Span }
@@ -60,7 +61,8 @@ fn raise(edit state: State, tx: Tx, id: Str, correction_id: Str, new: NewCorrect
   claim if succeeds {
     state.bars.row(id) is some(bars)
       and state.corrections.row((id, correction_id)) is some(raised)
-      and raised.finding.staff == new.staff
+      and raised.staves.size == 1
+      and raised.lowest_staff() == new.staff
       and raised.finding.text == new.text
       and if bars.is_sound() {
         every number: Int {
@@ -74,14 +76,14 @@ fn raise(edit state: State, tx: Tx, id: Str, correction_id: Str, new: NewCorrect
   score.touch_staff(new.staff)
   span = Span { first: new.first_bar, last: new.last_bar }
   finding = Finding {
-    staff: new.staff,
     anchor: state.bars_of(id).pin(new.first_bar, new.last_bar),
     text: new.text,
     raised: Stamp { revision: score.revision, by: tx.user_id, at: tx.now },
     original_bars: span,
   }
 
-  state.corrections.insert((id, correction_id), Correction { finding, changed_in: score.revision })
+  progress = Progress { staff: new.staff, changed_in: score.revision }
+  state.corrections.insert((id, correction_id), Correction { finding, staves: [progress] })
   raising = Raising { correction: correction_id, staff: new.staff, bars: span }
   state.record(tx, id, score, :raised(raising), new.revision)
 }
@@ -113,11 +115,11 @@ spec fn can_step(state: State, id: Str, correction_id: Str, step: Step, seen: In
   state.scores.row(id) is some(score)
     and score.released is none
     and state.corrections.row((id, correction_id)) is some(correction)
-    and correction.finding.staff <= score.staves.size
-    and (step, correction.status) is (:resolve, :open)
+    and correction.lowest_staff() <= score.staves.size
+    and (step, correction.status()) is (:resolve, :open)
       | (:close, :resolved)
       | (:reopen, :resolved | :closed)
-    and correction.changed_in <= seen <= score.revision
+    and correction.staves[0].changed_in <= seen <= score.revision
     and every revision: Int {
       if revision > seen and state.history.row((id, revision)) is some(event) {
         not event.cuts(correction.finding.anchor)
@@ -147,12 +149,12 @@ fn step_correction(
   }
 
   var score = state.score_to_change(id), correction = state.correction(id, correction_id)
-  score.check_seen(taken.revision, correction.changed_in)
+  score.check_seen(taken.revision, correction.staves[0].changed_in)
   if state.cut_after(id, correction.finding.anchor, taken.revision) is some(revision) {
     fail error.conflict("it lost bars in revision {revision}, so look again", code: "stale")
   }
 
-  score.touch_staff(correction.finding.staff)
+  score.touch_staff(correction.lowest_staff())
   correction.take_step(step, score.revision)
   handling = Handling { correction: correction_id, note: taken.note }
   change: Change = match step {
@@ -196,19 +198,23 @@ data Wanted is http.Query {
   limit: PageSize = 50,
 }
 
+// `in_part` is the staves of the part that's wanted, if one is.
+fn Wanted.passes(self, on: Progress, in_part: BitSet?) -> Bool {
+  if in_part is some(staves) and not staves.has(on.staff) { return false }
+  if @staff is some(staff) and staff != on.staff { return false }
+  @status.is_empty() or @status.has(on.status)
+}
+
 fn list(_: SignedIn<Text>, request: Request, id: Str, wanted: Wanted) -> Page<CorrectionView> {
   database.read(request, state => {
     score = state.score(id)
     bars = state.bars_of(id)
-    part = if wanted.part is some(number) { some(score.part(number)) } else { none }
+    in_part = if wanted.part is some(number) { some(score.part(number).staff_set()) } else { none }
     if wanted.staff is some(staff) { score.check_staff(staff) }
     page = state.corrections.all()
       .under(id)
       .page(wanted.from, wanted.limit, ((_, correction_id), correction) => {
-        staff = correction.finding.staff
-        if part is some(chosen) and not chosen.has_staff(staff) { return none }
-        if wanted.staff is some(chosen) and chosen != staff { return none }
-        if not wanted.status.is_empty() and not wanted.status.has(correction.status) { return none }
+        if not correction.staves.any(on => wanted.passes(on, in_part)) { return none }
         views.correction_view(state, score, bars, correction_id, correction)
       })
 

@@ -8,6 +8,7 @@ test "a proofreader pins a correction to a staff and a range of bars" {
   with_office(o => {
     shown = o.engraver.get(o.raise(2, 4, 6))
     expect shown.text_at("status") == "open" and shown.int_at("staff") == 2
+    expect shown.json_at("staves") == `[{"staff":2,"status":"open"}]`
     expect shown.json_at("bars") == `[{"first":4,"last":6}]` and shown.int_at("deleted_bars") == 0
     expect shown.text_at("text") == "F should be F sharp" and shown.text_at("raised.by") == "pia"
     expect o.editor.get("{o.score}/history").text_at("items.1.change.correction")

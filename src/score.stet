@@ -1,4 +1,5 @@
 // A score's outline: its staves, and the parts that they make up.
+import bitset { BitSet }
 import error
 import unicode
 import ./history { Revision, Stamp }
@@ -22,6 +23,9 @@ pub data Part {
 }
 
 pub fn Part.has_staff(self, staff: Int) -> Bool { @staves.any(own => own == staff) }
+
+// For comparing the part with many corrections.
+pub fn Part.staff_set(self) -> BitSet { BitSet.of(@staves.map(staff => Size(staff))) }
 
 fn Part.touch(edit self, revision: Revision) {
   @changed_in = revision

@@ -40,7 +40,7 @@ spec fn can_agree(state: State, id: Str, number: PartNumber, seen: Seen) -> Bool
     and part.changed_in <= seen.revision <= score.revision
     and every correction_id: Text {
       if state.corrections.row((id, correction_id)) is some(found) {
-        found.status is :closed or not part.staves.has(found.finding.staff)
+        found.is_closed_on(part.staves)
       }
     }
 }
@@ -80,7 +80,9 @@ spec fn is_fit_to_print(state: State, id: Str) -> Bool {
     and score.released is none
     and (every part in score.parts { part.agreement is not none })
     and every correction_id: Text {
-      if state.corrections.row((id, correction_id)) is some(found) { found.status is :closed }
+      if state.corrections.row((id, correction_id)) is some(found) {
+        every on in found.staves { on.status is :closed }
+      }
     }
 }
 

@@ -17,9 +17,9 @@ pub data CorrectionIndexes {
 
 pub CorrectionIndexes is store.Indexes<(Text, Text), Correction> {
   fn add_keys(edit self, key: (Text, Text), correction: Correction) {
-    if correction.status is not :closed {
-      @unclosed.add(key.0)
-      @unclosed_on_staff.add((key.0, correction.finding.staff))
+    if correction.status() is not :closed { @unclosed.add(key.0) }
+    for on in correction.staves {
+      if on.status is not :closed { @unclosed_on_staff.add((key.0, on.staff)) }
     }
   }
 }
@@ -90,9 +90,7 @@ pub fn State.unclosed_in_score(self, id: Str) -> Int {
 pub fn State.unclosed_in_part(self, score_id: Str, part: Part) -> Int {
   claim result >= 0
   claim (result == 0) == every id: Text {
-    if @corrections.row((score_id, id)) is some(found) {
-      found.status is :closed or not part.staves.has(found.finding.staff)
-    }
+    if @corrections.row((score_id, id)) is some(found) { found.is_closed_on(part.staves) }
   }
 
   part.staves.sum(staff => @corrections.count_by(it => it.unclosed_on_staff, (score_id, staff)))
@@ -182,9 +180,9 @@ spec fn State.has_sound_anchors(self) -> Bool {
 // themselves, and not the index that the code and the rules count by.
 spec fn State.is_honestly_signed_off(self) -> Bool {
   every key: (Text, Text) {
-    if @corrections.row(key) is some(correction) and correction.status is not :closed {
+    if @corrections.row(key) is some(correction) and correction.status() is not :closed {
       @scores.row(key.0) is some(score) and score.released is none and every part in score.parts {
-        part.agreement is none or not part.staves.has(correction.finding.staff)
+        part.agreement is none or correction.is_closed_on(part.staves)
       }
     }
   }
@@ -231,10 +229,14 @@ pub State is saved_state.Stored {
       tx.keeps_rule("each change is in its score's history, under its author's name", all_recorded)
     proved require kept_all_recorded
 
-    findings_stay = corrections.all_changes(
-      before.corrections,
-      (_, was, now) => was is none or was?.finding == now?.finding,
-    )
+    findings_stay = corrections.all_changes(before.corrections, (_, earlier, later) => {
+      was = earlier else return true
+      now = later else return false
+      now.finding == was.finding
+        and now.staves.size == was.staves.size
+        and every at, on in was.staves { now.staves[at].staff == on.staff }
+    })
+
     kept_findings_stay =
       tx.keeps_rule("a correction is never removed, moved or reworded", findings_stay)
     proved require kept_findings_stay
@@ -244,32 +246,37 @@ pub State is saved_state.Stored {
       was is not none
         or (now is some(correction)
           and scores.get(id) is some(score)
-          and correction.finding.staff <= score.staves.size)
+          and correction.staves.all(on => on.staff <= score.staves.size))
     })
 
     kept_staff_exists =
-      tx.keeps_rule("a correction is raised on one of its score's staves", staff_exists)
+      tx.keeps_rule("a correction is only raised on its score's staves", staff_exists)
     proved require kept_staff_exists
 
     engravers_never_close = role != :engraver
-      or corrections.all_new_values(
-        before.corrections,
-        correction => correction.status,
-        status => status is not :closed,
-      )
+      or corrections.all_changes(before.corrections, (_, was, later) => {
+        now = later else return true
+        every at, on in now.staves {
+          on.status is not :closed or was?.staves.get(at)?.status is some(:closed)
+        }
+      })
+
     kept_engravers_never_close =
       tx.keeps_rule("an engraver never closes a correction", engravers_never_close)
     proved require kept_engravers_never_close
 
-    steps_follow_roles = corrections.all_changes(
-      before.corrections,
-      (_, was, now) => match (was?.status, now?.status) {
-        (none | some(:resolved) | some(:closed), some(:open)) => role == :proofreader
-        (some(:open), some(:resolved)) => role == :engraver
-        (some(:resolved), some(:closed)) => role == :proofreader
-        (old_status, new_status) => old_status == new_status
-      },
-    )
+    steps_follow_roles = corrections.all_changes(before.corrections, (_, was, later) => {
+      now = later else return false
+      every at, on in now.staves {
+        match (was?.staves.get(at)?.status, on.status) {
+          (none | some(:resolved) | some(:closed), :open) => role == :proofreader
+          (some(:open), :resolved) => role == :engraver
+          (some(:resolved), :closed) => role == :proofreader
+          (old_status, new_status) => old_status == new_status
+        }
+      }
+    })
+
     kept_steps_follow_roles =
       tx.keeps_rule("each step of a correction is taken by its own role", steps_follow_roles)
     proved require kept_steps_follow_roles
@@ -350,12 +357,13 @@ pub State is saved_state.Stored {
     changes_cancel = bars.all_changes(before.bars, (id, _, _) => {
       scores.get(id) is some(score) and score.parts.all(part => is_touched(score, part))
     })
-      and corrections.all_changes(before.corrections, ((id, _), _, now) => {
+      and corrections.all_changes(before.corrections, ((id, _), was, now) => {
         scores.get(id) is some(score)
           and now is some(correction)
-          and score.parts.all(
-            part => is_touched(score, part) or not part.staves.has(correction.finding.staff)
-          )
+          and every at, on in correction.staves {
+            was?.staves.get(at) == on
+              or score.parts.all(part => is_touched(score, part) or not part.staves.has(on.staff))
+          }
       })
 
     kept_changes_cancel =

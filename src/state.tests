@@ -2,7 +2,7 @@
 // would notice if a rule were weakened or removed.
 
 import tasks
-import ./correction { Finding, Status }
+import ./correction { Finding, Progress, Status }
 import ./history { Agreement, Handling, Raising, Stamp }
 import ./score { Part }
 import ./spans { Span }
@@ -77,24 +77,23 @@ fn revise(edit state: State, user_id: Str, make_edit: fn(edit Score), change: Ch
   state.record(by(user_id), "s", score, change, seen: score.revision - 1)
 }
 
-// A correction to the flute's staff.
-fn slip(status: Status, bar: Int = 1) -> Correction {
+// A correction to one staff, which is usually the flute's.
+fn slip(status: Status, bar: Int = 1, changed_in: Int = 2, staff: Int = 1) -> Correction {
   finding = Finding {
-    staff: 1,
     anchor: Bars(8).pin(bar, bar) catch _ { panic("no such bar") },
     text: "Add a slur",
     raised: Stamp { revision: 2, by: "pia", at: Moment.epoch() },
     original_bars: Span { first: 1, last: 1 },
   }
 
-  Correction { finding, changed_in: 2, status }
+  Correction { finding, staves: [Progress { staff, changed_in, status }] }
 }
 
 const raising = Raising { correction: "c", staff: 1, bars: Span { first: 1, last: 1 } }
 const handling = Handling { correction: "c", note: none }
 
 fn true_account(was: Correction?, now: Correction?) -> Change {
-  match (was, now?.status) {
+  match (was, now?.status()) {
     (none, _) => :raised(raising)
     (_, some(:resolved)) => :resolved(handling)
     (_, some(:closed)) => :closed(handling)
@@ -106,7 +105,10 @@ fn true_account(was: Correction?, now: Correction?) -> Change {
 fn rule_against(user_id: Str, was: Correction?, now: Correction?, told: Change? = none) -> Text {
   var before = with_duet()
   if was is some(correction) {
-    before.corrections.insert(("s", "c"), Correction { ..correction, changed_in: 1 })
+    before.corrections.insert(("s", "c"), Correction {
+      ..correction,
+      staves: correction.staves.map(on => Progress { ..on, changed_in: 1 }),
+    })
   }
 
   broken_rule(before, user_id, state => {
@@ -125,14 +127,14 @@ test "a correction is never removed, moved or reworded" {
   rule = "a correction is never removed, moved or reworded"
   expect rule_against("pia", slip(:open), none) == rule
   expect rule_against("pia", slip(:open), slip(:open, bar: 2)) == rule
+  expect rule_against("pia", slip(:open), slip(:open, staff: 2)) == rule
 }
 
-test "a correction is raised on one of its score's staves" {
-  finding = Finding { ..slip(:open).finding, staff: 3 }
+test "a correction is only raised on its score's staves" {
   expect broken_rule(with_duet(), "pia", state => {
-    state.corrections.insert(("s", "c"), Correction { finding, changed_in: 2 })
+    state.corrections.insert(("s", "c"), slip(:open, staff: 3))
     revise(edit state, "pia", _ => {}, :raised(Raising { ..raising, staff: 3 }))
-  }) == "a correction is raised on one of its score's staves"
+  }) == "a correction is only raised on its score's staves"
 }
 
 test "each step of a correction is taken by its own role" {
@@ -374,7 +376,7 @@ test "a correction changes just as the history says" {
   expect rule_against("pia", slip(:resolved), slip(:open), :closed(handling)) == rule
   expect rule_against("pia", slip(:resolved), slip(:open), :raised(raising)) == rule
   expect rule_against("eno", slip(:open), slip(:open), :resolved(handling)) == rule
-  expect rule_against("pia", slip(:resolved), Correction { ..slip(:closed), changed_in: 1 }) == rule
+  expect rule_against("pia", slip(:resolved), slip(:closed, changed_in: 1)) == rule
 }
 
 test "an agreement or a release is in the history, and has its author's name" {
@@ -425,7 +427,7 @@ fn rule_against_raising(tamper: fn(edit Score, edit Event)) -> Text {
     }
 
     tamper(edit score, edit event)
-    state.corrections.insert(("s", "c"), Correction { finding, changed_in: 3 })
+    state.corrections.insert(("s", "c"), Correction { ..slip(:open, changed_in: 3), finding })
     state.scores.put("s", score)
     state.history.insert(("s", 3), event)
   })
@@ -467,7 +469,7 @@ fn rule_against_seen(before: State, user_id: Str, seen: Int?, make_edit: fn(edit
 }
 
 fn close_slip(edit state: State) {
-  state.corrections.put(("s", "c"), Correction { ..slip(:closed), changed_in: 4 })
+  state.corrections.put(("s", "c"), slip(:closed, changed_in: 4))
   revise(edit state, "pia", score => score.parts[0].changed_in = 4, :closed(handling))
 }
 

@@ -64,11 +64,14 @@ pub fn score_view(state: State, id: Str) -> ScoreView {
   }
 }
 
+data ProgressView { staff: Int, status: Status }
+
 pub data CorrectionView is Json {
   id: Text,
   revision: Int,  // the score's, which is the one that `bars` is numbered by
   status: Status,
   staff: Int,
+  staves: List<ProgressView>,
   bars: List<Span>,
   deleted_bars: Int,
   text: Text,
@@ -77,11 +80,15 @@ pub data CorrectionView is Json {
 }
 
 pub fn find_correction(state: State, score_id: Str, id: Str) -> CorrectionView {
-  // Its reader will name this revision when they act on these bars and this status.
+  // Its reader will name this revision when they act on these bars and these statuses.
   claim if succeeds {
     state.scores.row(score_id)?.revision == result.revision
       and state.corrections.row((score_id, id)) is some(saved)
-      and result.status == saved.status
+      and result.status == saved.status()
+      and result.staves.size == saved.staves.size
+      and (every at, on in saved.staves {
+        result.staves[at].staff == on.staff and result.staves[at].status == on.status
+      })
       and state.bars.row(score_id) is some(bars)
       and every number: Int {
         covers(result.bars, number) == bars.points_at(saved.finding.anchor, number)
@@ -108,8 +115,9 @@ pub fn correction_view(
   CorrectionView {
     id,
     revision: score.revision,
-    status: correction.status,
-    staff: finding.staff,
+    status: correction.status(),
+    staff: correction.lowest_staff(),
+    staves: correction.staves.map(on => ProgressView { staff: on.staff, status: on.status }),
     deleted_bars: finding.original_bars.size() - place.sum(span => span.size()),
     bars: place,
     text: finding.text,

@@ -1,0 +1,55 @@
+#!/usr/bin/env python3
+"""Starts the built server on data from when a correction had just one staff.
+
+The build of commit d8096bb wrote one_staff.tar.xz, and one_staff.json is what it showed. The
+quartet has a correction that was raised on staff 2 (2) and resolved (3), and then part 1 was agreed
+(4). The sonata has one closed correction and two open ones, which all lost a bar (7).
+"""
+import json
+import os
+import tarfile
+
+from service import call, log_in, read_all, start
+
+HERE = os.path.dirname(__file__)
+
+
+def read_score(token, score_id):
+    path = f"/scores/{score_id}"
+    return {
+        "score": call(token, "GET", path),
+        "corrections": read_all(token, f"{path}/corrections"),
+        "history": read_all(token, f"{path}/history"),
+    }
+
+
+with tarfile.open(os.path.join(HERE, "one_staff.tar.xz")) as archive:
+    archive.extractall("data")
+with open(os.path.join(HERE, "one_staff.json")) as file:
+    quartet, sonata = json.load(file)
+for correction in quartet["corrections"] + sonata["corrections"]:
+    correction["staves"] = [{"staff": correction["staff"], "status": correction["status"]}]
+
+server = start()
+try:
+    pia = log_in("pia")
+    for shown in [quartet, sonata]:
+        assert read_score(pia, shown["score"]["id"]) == shown
+
+    close = f"/scores/{quartet['score']['id']}/corrections/{quartet['corrections'][0]['id']}/close"
+    assert call(pia, "POST", close, {"revision": 2}, refused=409)["error"] == "stale"
+    closed = call(pia, "POST", close, {"revision": 3})
+    assert closed["revision"] == 5 and closed["staves"] == [{"staff": 2, "status": "closed"}]
+    changed = read_score(pia, quartet["score"]["id"])
+    assert changed["score"]["parts"][0]["agreed"]["revision"] == 4
+    assert changed["history"][4]["change"] == {"type": "closed", "correction": closed["id"]}
+
+    # The data now has corrections in both forms.
+    server.kill()
+    server.wait()
+    server = start()
+    for shown in [changed, sonata]:
+        assert read_score(pia, shown["score"]["id"]) == shown
+finally:
+    server.kill()
+    server.wait()

@@ -1,6 +1,6 @@
 // Checks an event against what really changed, for `State.rules`. The plain functions run before
 // each change is saved. The spec functions never run, and say what's proved to follow from them.
-import ./correction { Progress, Status }
+import ./correction { Correction, Progress, Status }
 import ./history { Change, Event, Stamp }
 import ./score { Score }
 import ./state { State }
@@ -21,7 +21,8 @@ pub fn tells_of_bars(before: State, after: State, id: Str, event: Event) -> Bool
   }
 }
 
-// Whether the correction that the event names, if any, was raised or took its step as it says.
+// Whether the correction that the event names, if any, was raised or took its step as it says,
+// on just the staves that it says.
 pub fn tells_of_correction(
   before: State,
   after: State,
@@ -32,8 +33,12 @@ pub fn tells_of_correction(
   correction_id = event.change.correction() else return true
   was = before.corrections.get((id, correction_id))
   now = after.corrections.get((id, correction_id)) else return false
-  staves_are_told = every at, on in now.staves {
-    tells_of_staff(was?.staves.get(at)?.status, on, revision, event.change)
+  staves_are_told = lists_own_staves(event.change, now) and every at, on in now.staves {
+    if event.change.is_on(on.staff) {
+      tells_of_staff(was?.staves.get(at)?.status, on, revision, event.change)
+    } else {
+      was?.staves.get(at) == on
+    }
   }
 
   :raised(raising) = event.change else return staves_are_told
@@ -45,6 +50,15 @@ pub fn tells_of_correction(
     and is_stamp_of(finding.raised, revision, event)
     and after.bars.get(id) is some(bars)
     and bars.is_pinned_to(finding.anchor, raising.bars)
+}
+
+// Whether it lists some of the correction's staves in order, or has no list if there's only one.
+fn lists_own_staves(change: Change, correction: Correction) -> Bool {
+  listed = change.listed_staves() else return correction.staves.size == 1
+  correction.staves.size > 1
+    and not listed.is_empty()
+    and (every at in 1..listed.size { listed[at - 1] < listed[at] })
+    and listed.all(staff => correction.staves.any(on => on.staff == staff))
 }
 
 fn tells_of_staff(was: Status?, now: Progress, revision: Int, change: Change) -> Bool {
@@ -92,7 +106,10 @@ pub fn spares_other_parts(after: State, id: Str, was: Score, now: Score, event: 
   }
 
   now.renumbered_in == was.renumbered_in and every at, earlier in was.parts {
-    (handled is some(correction) and correction.staves.any(on => earlier.staves.has(on.staff)))
+    (handled is some(correction)
+        and correction.staves.any(
+          on => event.change.is_on(on.staff) and earlier.staves.has(on.staff)
+        ))
       or (now.parts.get(at) is some(part)
         and part.changed_in == earlier.changed_in
         and (earlier.agreement is none or part.agreement == earlier.agreement))

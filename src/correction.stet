@@ -1,4 +1,5 @@
 // A correction, and the steps from raising it to closing it.
+import bitset { BitSet }
 import error
 import json { Json }
 import unicode
@@ -43,6 +44,20 @@ pub fn Correction.status(self) -> Status {
 
 pub spec fn Correction.is_closed_on(self, staves: [StaffNumber]) -> Bool {
   every on in @staves { on.status is :closed or not staves.has(on.staff) }
+}
+
+pub fn Correction.unclosed_staves(self) -> BitSet {
+  var unclosed = BitSet()
+  for on in @staves {
+    if on.status is not :closed { unclosed.add(on.staff) }
+  }
+
+  unclosed
+}
+
+// The `staves` of an event in which these were raised or took a step.
+pub fn Correction.listing(self, staves: [StaffNumber]) -> List<StaffNumber>? {
+  if @staves.size > 1 { some(copy staves) } else { none }
 }
 
 pub type Step = resolve | close | reopen

@@ -10,7 +10,7 @@ import ./audit
 import ./bars { BarNumber }
 import ./correction { Correction, Finding, Progress, Remark, Status, Step }
 import ./history { Change, Handling, Raising, Revision, Stamp }
-import ./score { PartNumber, StaffNumber }
+import ./score { PartNumber, StaffList, StaffNumber }
 import ./spans { Span }
 import ./state { database, State }
 import ./views { CorrectionView, EventView, Page, PageSize, Paging }
@@ -25,10 +25,20 @@ pub fn add_routes(edit router: http.Router<Text>) {
 
 data NewCorrection is Json {
   revision: Revision,
-  staff: StaffNumber,
+  staff: StaffNumber? = none,
+  staves: StaffList? = none,
   first_bar: BarNumber,
   last_bar: BarNumber,
   text: Remark,
+} where (staff is none) != (staves is none), "must have either staff or staves"
+
+fn NewCorrection.sorted_staves(self) -> List<StaffNumber> {
+  if @staves is some(staves) { return staves.sorted() }
+  [@staff else panic("it has either staff or staves")]
+}
+
+spec fn NewCorrection.names(self, staff: StaffNumber) -> Bool {
+  @staff == staff or (@staves is some(staves) and staves.has(staff))
 }
 
 fn create(caller: SignedIn<Text>, request: Request, id: Str, new: NewCorrection) -> Response {
@@ -44,7 +54,9 @@ spec fn can_raise(state: State, id: Str, new: NewCorrection) -> Bool {
   state.scores.row(id) is some(score)
     and score.released is none
     and score.renumbered_in <= new.revision <= score.revision
-    and new.staff <= score.staves.size
+    and (every staff: StaffNumber {
+      if new.names(staff) { staff <= score.staves.size }
+    })
     and state.bars.row(id) is some(bars)
     and new.first_bar <= new.last_bar <= bars.count()
 }
@@ -61,8 +73,9 @@ fn raise(edit state: State, tx: Tx, id: Str, correction_id: Str, new: NewCorrect
   claim if succeeds {
     state.bars.row(id) is some(bars)
       and state.corrections.row((id, correction_id)) is some(raised)
-      and raised.staves.size == 1
-      and raised.lowest_staff() == new.staff
+      and (every staff: StaffNumber {
+        new.names(staff) == any on in raised.staves { on.staff == staff }
+      })
       and raised.finding.text == new.text
       and if bars.is_sound() {
         every number: Int {
@@ -73,7 +86,8 @@ fn raise(edit state: State, tx: Tx, id: Str, correction_id: Str, new: NewCorrect
 
   var score = state.score_to_change(id)
   score.check_seen(new.revision, score.renumbered_in)
-  score.touch_staff(new.staff)
+  staves = new.sorted_staves()
+  score.touch_staves(staves)
   span = Span { first: new.first_bar, last: new.last_bar }
   finding = Finding {
     anchor: state.bars_of(id).pin(new.first_bar, new.last_bar),
@@ -82,9 +96,19 @@ fn raise(edit state: State, tx: Tx, id: Str, correction_id: Str, new: NewCorrect
     original_bars: span,
   }
 
-  progress = Progress { staff: new.staff, changed_in: score.revision }
-  state.corrections.insert((id, correction_id), Correction { finding, staves: [progress] })
-  raising = Raising { correction: correction_id, staff: new.staff, bars: span }
+  correction = Correction {
+    finding,
+    staves: staves.map(staff => Progress { staff, changed_in: score.revision }),
+  }
+
+  raising = Raising {
+    correction: correction_id,
+    staff: correction.lowest_staff(),
+    staves: correction.listing(staves),
+    bars: span,
+  }
+
+  state.corrections.insert((id, correction_id), correction)
   state.record(tx, id, score, :raised(raising), new.revision)
 }
 
@@ -115,7 +139,7 @@ spec fn can_step(state: State, id: Str, correction_id: Str, step: Step, seen: In
   state.scores.row(id) is some(score)
     and score.released is none
     and state.corrections.row((id, correction_id)) is some(correction)
-    and correction.lowest_staff() <= score.staves.size
+    and (every on in correction.staves { on.staff <= score.staves.size })
     and (step, correction.status()) is (:resolve, :open)
       | (:close, :resolved)
       | (:reopen, :resolved | :closed)
@@ -154,9 +178,15 @@ fn step_correction(
     fail error.conflict("it lost bars in revision {revision}, so look again", code: "stale")
   }
 
-  score.touch_staff(correction.lowest_staff())
+  staves = correction.staves.map(on => on.staff)
+  score.touch_staves(staves)
   correction.take_step(step, score.revision)
-  handling = Handling { correction: correction_id, note: taken.note }
+  handling = Handling {
+    correction: correction_id,
+    staves: correction.listing(staves),
+    note: taken.note,
+  }
+
   change: Change = match step {
     :resolve => :resolved(handling)
     :close => :closed(handling)

@@ -1,6 +1,6 @@
 import tasks
 import server/scenarios
-import ./office { bar_edit, finding, refusal, seen, trio, with_office }
+import ./office { bar_edit, finding, finding_on, quartet, refusal, seen, trio, with_office }
 
 with scenarios
 
@@ -171,5 +171,57 @@ test "a correction's history has its own steps, with their notes" {
     expect events.int_at("items.size") == 2 and events.text_at("items.1.by") == "eno"
     expect events.text_at("items.1.change.type") == "resolved"
     expect events.text_at("items.1.change.note") == "Sharpened"
+  })
+}
+
+test "one correction is raised on several staves, and touches each part that has one" {
+  with_office(quartet, o => {
+    for part in 1..=4 { _ = o.agree(part) }
+    raised = o.proofreader.post("{o.score}/corrections", finding_on([4, 1, 3], 4, 6, 5))
+    expect raised.status() == 201 and raised.int_at("revision") == 6
+    expect raised.int_at("staff") == 1 and raised.text_at("status") == "open"
+    expect raised.json_at("staves")
+      == `[{"staff":1,"status":"open"},{"staff":3,"status":"open"},{"staff":4,"status":"open"}]`
+    expect o.latest("change").replace(raised.text_at("id"), "ID")
+      == `{"type":"raised","correction":"ID","staff":1,"staves":[1,3,4],`
+        + `"bars":{"first":4,"last":6}}`
+    expect o.latest("canceled_agreements") == "[1,3,4]"
+    expect o.unclosed() == [1, 0, 1, 1] and o.agreed() == [2]
+
+    _ = o.raise(1, 1, 1)
+    expect o.unclosed() == [2, 0, 1, 2]
+  })
+}
+
+test "a raising has either a staff, or a list of different staves that are in the score" {
+  with_office(quartet, o => {
+    path = "{o.score}/corrections"
+    rest = `"revision":1,"first_bar":4,"last_bar":6,"text":"Slower"}`
+    for place in [
+      "",
+      `"staves":[],`,
+      `"staves":[2,2],`,
+      `"staves":[2,1,2],`,
+      `"staves":[0],`,
+      `"staves":[1,201],`,
+      `"staff":2,"staves":[2],`,
+      `"staff":null,"staves":null,`,
+    ] {
+      for client in [o.proofreader, o.engraver] {
+        expect refusal(client.post(path, `{` + place + rest)) == "400 bad_request"
+      }
+    }
+
+    expect refusal(o.proofreader.post(path, finding_on([1, 5], 4, 6))) == "400 no_such_staff"
+    expect o.revision() == 1
+    expect o.proofreader.post(path, `{"staff":null,"staves":[2],` + rest).status() == 201
+  })
+}
+
+test "a list of one staff is the same as that staff" {
+  with_office(quartet, o => {
+    id = o.editor.get(o.raise_on([2])).text_at("id")
+    expect o.latest("change").replace(id, "ID")
+      == `{"type":"raised","correction":"ID","staff":2,"bars":{"first":4,"last":6}}`
   })
 }

@@ -1,6 +1,7 @@
 // What a score's history holds. Each change to a score makes one revision and one event.
 import json { Json }
 import ./bars { Anchor }
+import ./score { StaffNumber }
 import ./spans { Span }
 
 pub type Revision = Int where it >= 1
@@ -9,8 +10,12 @@ pub type Revision = Int where it >= 1
 pub data Stamp { revision: Revision, by: Text, at: Moment }
 
 pub data Creation { bars: Int }
-pub data Raising { correction: Text, staff: Int, bars: Span }
-pub data Handling { correction: Text, note: Text? }
+
+// In these two, `staves` is those that were raised or took the step, in ascending order. It's none
+// if the correction has just one staff. A raising's `staff` is the lowest.
+pub data Raising { correction: Text, staff: Int, staves: List<StaffNumber>? = none, bars: Span }
+pub data Handling { correction: Text, staves: List<StaffNumber>? = none, note: Text? }
+
 pub data Agreement { part: Int }
 
 // Bars have the numbers that they had at the time.
@@ -33,6 +38,24 @@ pub fn Change.correction(self) -> Text? {
     :raised(raising) => raising.correction
     :resolved(handling) | :closed(handling) | :reopened(handling) => handling.correction
     :created(_) | :bars_inserted(_) | :bars_deleted(_) | :agreed(_) | :released => none
+  }
+}
+
+pub fn Change.listed_staves(self) -> List<StaffNumber>? {
+  match self {
+    :raised(raising) => raising.staves
+    :resolved(handling) | :closed(handling) | :reopened(handling) => handling.staves
+    :created(_) | :bars_inserted(_) | :bars_deleted(_) | :agreed(_) | :released => none
+  }
+}
+
+// Whether this staff of its correction was raised, or took its step.
+pub fn Change.is_on(self, staff: StaffNumber) -> Bool {
+  match self {
+    :raised(raising) => raising.staves?.has(staff) else true
+    :resolved(handling) | :closed(handling) | :reopened(handling) =>
+      handling.staves?.has(staff) else true
+    :created(_) | :bars_inserted(_) | :bars_deleted(_) | :agreed(_) | :released => false
   }
 }
 

@@ -36,6 +36,12 @@ pub const trio =
 pub const air =
   `{"title":"Air","bars":32,"staves":["Flute"],"parts":[{"name":"Flute","staves":[1]}]}`
 
+// The winds' part shares its staves with the flute's and the oboe's.
+pub const quartet =
+  `{"title":"Quartet","bars":32,"staves":["Flute","Oboe","Right hand","Left hand"],`
+    + `"parts":[{"name":"Flute","staves":[1]},{"name":"Oboe","staves":[2]},`
+    + `{"name":"Piano","staves":[3,4]},{"name":"Winds","staves":[1,2]}]}`
+
 // One person in each role, and the path of a new score.
 pub data Office { editor: TestClient, proofreader: TestClient, engraver: TestClient, score: Text }
 
@@ -64,12 +70,28 @@ pub fn finding(staff: Int, first_bar: Int, last_bar: Int, revision: Int = 1) -> 
     .finish()
 }
 
+pub fn finding_on(staves: List<Int>, first_bar: Int, last_bar: Int, revision: Int = 1) -> Text {
+  json.object()
+    .put("revision", revision)
+    .put("staves", staves)
+    .put("first_bar", first_bar)
+    .put("last_bar", last_bar)
+    .put("text", "Allegro should be Andante")
+    .finish()
+}
+
 pub fn Office.revision(self) -> Int { @editor.get(@score).int_at("revision") }
 
 // Has the proofreader raise a correction, and returns its path.
 pub fn Office.raise(self, staff: Int, first_bar: Int, last_bar: Int) -> Text {
   reply =
     @proofreader.post("{@score}/corrections", finding(staff, first_bar, last_bar, @revision()))
+  "{@score}/corrections/{reply.text_at("id")}"
+}
+
+// The same on several staves, at bars 4 to 6.
+pub fn Office.raise_on(self, staves: List<Int>) -> Text {
+  reply = @proofreader.post("{@score}/corrections", finding_on(staves, 4, 6, @revision()))
   "{@score}/corrections/{reply.text_at("id")}"
 }
 
@@ -98,7 +120,19 @@ pub fn Office.agree(self, part: Int) -> Reply {
 // The numbers of the parts that are agreed.
 pub fn Office.agreed(self) -> List<Int> {
   shown = @editor.get(@score)
-  [1, 2, 3].filter(part => shown.json_at("parts.{part - 1}.agreed") != "null")
+  numbers = List.filled_by(shown.int_at("parts.size"), at => at + 1)
+  numbers.filter(part => shown.json_at("parts.{part - 1}.agreed") != "null")
+}
+
+// Each part's `unclosed_corrections`.
+pub fn Office.unclosed(self) -> List<Int> {
+  shown = @editor.get(@score)
+  List.filled_by(shown.int_at("parts.size"), at => shown.int_at("parts.{at}.unclosed_corrections"))
+}
+
+// A field of the latest event, as JSON.
+pub fn Office.latest(self, field: Str) -> Text {
+  @editor.get("{@score}/history").json_at("items.{@revision() - 1}.{field}")
 }
 
 pub fn Office.release_at(self, revision: Int) -> Reply {

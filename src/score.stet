@@ -14,6 +14,10 @@ pub type Name = Text
 pub type StaffNumber = Int where 1 <= it <= max_staves
 pub type PartNumber = Int where 1 <= it <= max_parts
 
+// The staves that a request names, in any order.
+pub type StaffList = List<StaffNumber>
+  where not it.is_empty() and Set.of(it).size == it.size, "must list one or more different staves"
+
 // Parts may share a staff, as two flutes often do.
 pub data Part {
   name: Name,
@@ -99,14 +103,16 @@ pub fn Score.renumber(edit self, seen: Revision) {
   for edit part in @parts { part.touch(@revision) }
 }
 
-// Makes the next revision, for a change to a correction on this staff.
-pub fn Score.touch_staff(edit self, staff: StaffNumber) {
-  // It cancels the agreement on the parts that have this staff, and on no others.
+// Makes the next revision, for a change to a correction on these staves.
+pub fn Score.touch_staves(edit self, staves: [StaffNumber]) {
+  claim succeeds == every staff in staves { staff <= @staves.size }
+
+  // It cancels the agreement on the parts that have one of these staves, and on no others.
   claim @parts.size == old @parts.size
   claim if succeeds {
     every at, was in old @parts {
       @parts[at]
-        == if was.staves.has(staff) {
+        == if staves.any(staff => was.staves.has(staff)) {
           Part { ..was, changed_in: @revision, agreement: none }
         } else {
           was
@@ -114,10 +120,10 @@ pub fn Score.touch_staff(edit self, staff: StaffNumber) {
     }
   }
 
-  @check_staff(staff)
+  for staff in staves { @check_staff(staff) }
   @revision += 1
   for edit part in @parts {
-    if part.has_staff(staff) { part.touch(@revision) }
+    if staves.any(staff => part.has_staff(staff)) { part.touch(@revision) }
   }
 }
 

@@ -56,7 +56,7 @@ fn agree_part(edit state: State, tx: Tx, id: Str, number: PartNumber, seen: Seen
 
   var score = state.score_to_change(id)
   score.agree(number, seen.revision, tx.user_id, tx.now)
-  if state.unclosed_in_part(id, score.part(number)) > 0 {
+  if state.has_unclosed_in(id, score.part(number)) {
     fail error.conflict(
       "part {number} has corrections that aren't closed",
       code: "unclosed_corrections",

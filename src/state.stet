@@ -9,17 +9,22 @@ import ./history { Change, Creation, Event, Revision }
 import ./people { Person, Role }
 import ./score { Part, Score }
 
-// The corrections that aren't closed, by score id, and by that and their staff.
+// The corrections that aren't closed, by score id. Each is in one of the other two as well: by its
+// staff if it has just one, so that those can be counted without reading them.
 pub data CorrectionIndexes {
   unclosed: store.Index<Text>,
   unclosed_on_staff: store.Index<(Text, Int)>,
+  unclosed_with_several: store.Index<Text>,
 }
 
 pub CorrectionIndexes is store.Indexes<(Text, Text), Correction> {
   fn add_keys(edit self, key: (Text, Text), correction: Correction) {
-    if correction.status() is not :closed { @unclosed.add(key.0) }
-    for on in correction.staves {
-      if on.status is not :closed { @unclosed_on_staff.add((key.0, on.staff)) }
+    if correction.status() is :closed { return }
+    @unclosed.add(key.0)
+    if correction.staves.size == 1 {
+      @unclosed_on_staff.add((key.0, correction.lowest_staff()))
+    } else {
+      @unclosed_with_several.add(key.0)
     }
   }
 }
@@ -87,13 +92,28 @@ pub fn State.unclosed_in_score(self, id: Str) -> Int {
   @corrections.count_by(it => it.unclosed, id)
 }
 
-pub fn State.unclosed_in_part(self, score_id: Str, part: Part) -> Int {
-  claim result >= 0
-  claim (result == 0) == every id: Text {
-    if @corrections.row((score_id, id)) is some(found) { found.is_closed_on(part.staves) }
+// For each of these parts, how many corrections are unclosed on one or more of its staves.
+pub fn State.unclosed_by_part(self, score_id: Str, parts: [Part]) -> List<Int> {
+  claim result.size == parts.size
+  claim every at, part in parts {
+    result[at] >= 0
+      and (result[at] == 0) == every id: Text {
+        if @corrections.row((score_id, id)) is some(found) { found.is_closed_on(part.staves) }
+      }
   }
 
-  part.staves.sum(staff => @corrections.count_by(it => it.unclosed_on_staff, (score_id, staff)))
+  with_several = @corrections
+    .all_with_key(it => it.unclosed_with_several, score_id)
+    .map(row => row.read(correction => correction.unclosed_staves()))
+  parts.map(part => {
+    own = part.staff_set()
+    part.staves.sum(staff => @corrections.count_by(it => it.unclosed_on_staff, (score_id, staff)))
+      + with_several.count(unclosed => unclosed.has_any(own))
+  })
+}
+
+pub fn State.has_unclosed_in(self, score_id: Str, part: Part) -> Bool {
+  @unclosed_by_part(score_id, [part])[0] > 0
 }
 
 pub fn State.latest_event(self, score_id: Str) -> Event? {
@@ -376,7 +396,7 @@ pub State is saved_state.Stored {
       every at, part in now.parts {
         part.agreement is none
           or part.agreement == was.parts.get(at)?.agreement
-          or after.unclosed_in_part(id, part) == 0
+          or not after.has_unclosed_in(id, part)
       }
     })
 

@@ -4,7 +4,7 @@
 import tasks
 import ./correction { Finding, Progress, Status }
 import ./history { Agreement, Handling, Raising, Stamp }
-import ./score { Part }
+import ./score { Part, StaffNumber }
 import ./spans { Span }
 
 fn office() -> State {
@@ -101,8 +101,15 @@ fn true_account(was: Correction?, now: Correction?) -> Change {
   }
 }
 
-// The rule that `user_id` would break by replacing one correction with another.
-fn rule_against(user_id: Str, was: Correction?, now: Correction?, told: Change? = none) -> Text {
+// The rule that `user_id` would break by replacing one correction with another, and outdating the
+// parts that have the numbers in `touched`.
+fn rule_against(
+  user_id: Str,
+  was: Correction?,
+  now: Correction?,
+  told: Change? = none,
+  touched: [Int] = [1],
+) -> Text {
   var before = with_duet()
   if was is some(correction) {
     before.corrections.insert(("s", "c"), Correction {
@@ -117,7 +124,7 @@ fn rule_against(user_id: Str, was: Correction?, now: Correction?, told: Change? 
     revise(
       edit state,
       user_id,
-      score => score.parts[0].changed_in = 2,
+      score => for number in touched { score.parts[number - 1].changed_in = 2 },
       told else true_account(was, now),
     )
   })
@@ -128,6 +135,8 @@ test "a correction is never removed, moved or reworded" {
   expect rule_against("pia", slip(:open), none) == rule
   expect rule_against("pia", slip(:open), slip(:open, bar: 2)) == rule
   expect rule_against("pia", slip(:open), slip(:open, staff: 2)) == rule
+  expect rule_against("pia", slip(:open), on_both((:open, 2), (:open, 2))) == rule
+  expect rule_against("pia", on_both((:open, 1), (:open, 1)), slip(:open)) == rule
 }
 
 test "a correction is only raised on its score's staves" {
@@ -379,6 +388,32 @@ test "a correction changes just as the history says" {
   expect rule_against("pia", slip(:resolved), slip(:closed, changed_in: 1)) == rule
 }
 
+// A correction to both staves, each with its status and the revision in which it last changed.
+fn on_both(flute: (Status, Int), cello: (Status, Int)) -> Correction {
+  Correction {
+    ..slip(:open),
+    staves: [
+      Progress { staff: 1, status: flute.0, changed_in: flute.1 },
+      Progress { staff: 2, status: cello.0, changed_in: cello.1 },
+    ],
+  }
+}
+
+test "a raising lists all of its staves if there are several, and touches each of their parts" {
+  rule = "a correction changes just as the history says"
+  both = on_both((:open, 2), (:open, 2))
+  truth = Change.raised(Raising { ..raising, staves: [1, 2] })
+  expect rule_against("pia", none, both, truth, touched: [1, 2]) == ""
+  expect rule_against("pia", none, both, truth, touched: [1])
+    == "a change cancels the agreement on every part that it touches"
+  expect rule_against("pia", none, both, :raised(raising), touched: [1, 2]) == rule
+  expect rule_against("pia", none, slip(:open), :raised(Raising { ..raising, staves: [1] })) == rule
+
+  staves: List<StaffNumber> = each([], [1], [2, 1], [1, 1, 2], [1, 2, 3])
+  lie = Change.raised(Raising { ..raising, staves })
+  expect rule_against("pia", none, both, lie, touched: [1, 2]) == rule
+}
+
 test "an agreement or a release is in the history, and has its author's name" {
   rule = "an agreement or a release is in the history, and has its author's name"
   for forged in [
@@ -417,7 +452,7 @@ fn rule_against_raising(tamper: fn(edit Score, edit Event)) -> Text {
   broken_rule(with_agreed_duet(), "pia", state => {
     finding = Finding { ..slip(:open).finding, raised: Stamp { ..signed, revision: 3 } }
     var score = state.scores.get("s") else panic("no score")
-    score.touch_staff(1) catch _ { panic("no flute") }
+    score.touch_staves([1]) catch _ { panic("no flute") }
     var event = Event {
       by: "pia",
       at: Moment.epoch(),
@@ -452,7 +487,7 @@ test "an event lists just the agreements that it canceled" {
 fn with_deleted_bar(bar: Int) -> State {
   var state = with_duet(), score = duet(), bars = Bars(8)
   state.corrections.insert(("s", "c"), slip(:resolved))
-  score.touch_staff(1)
+  score.touch_staves([1])
   score.renumber(2)
   bars.delete(bar, 1)
   state.bars.put("s", bars)

@@ -41,6 +41,7 @@ pub ScoreView is Json { writes_null = true }
 
 pub fn score_view(state: State, id: Str) -> ScoreView {
   score = state.score(id)
+  unclosed = state.unclosed_by_part(id, score.parts)
   var staves = List<StaffView>(), parts = List<PartView>()
   for at, name in score.staves { staves.push(StaffView { number: at + 1, name }) }
   for at, part in score.parts {
@@ -48,7 +49,7 @@ pub fn score_view(state: State, id: Str) -> ScoreView {
       number: at + 1,
       name: part.name,
       staves: part.staves.map(staff => Int(staff)),
-      unclosed_corrections: state.unclosed_in_part(id, part),
+      unclosed_corrections: unclosed[at],
       agreed: part.agreement.map(stamp => stamp_view(state, stamp)),
     })
   }

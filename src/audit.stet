@@ -134,7 +134,7 @@ pub fn is_up_to_date(before: State, id: Str, event: Event) -> Bool {
   seen <= score.revision and match event.change {
     :resolved(handling) | :closed(handling) | :reopened(handling) => {
       before.corrections.get((id, handling.correction)) is some(correction)
-        and correction.staves.all(on => on.changed_in <= seen)
+        and correction.staves.all(on => on.changed_in <= seen or not event.change.is_on(on.staff))
         and before.cut_after(id, correction.finding.anchor, seen) is none
     }
     :agreed(agreement) => {
@@ -205,16 +205,20 @@ spec fn gets_in_the_way(state: State, id: Str, earlier: Event, later: Change) ->
   match later {
     :raised(_) | :bars_inserted(_) | :bars_deleted(_) => moved_bars
     :resolved(handling) | :closed(handling) | :reopened(handling) => {
-      earlier.change.correction() == handling.correction
-        or (state.corrections.row((id, handling.correction)) is some(correction)
-          and earlier.cuts(correction.finding.anchor))
+      state.corrections.row((id, handling.correction)) is some(correction)
+        and (earlier.cuts(correction.finding.anchor)
+          or (earlier.change.correction() == handling.correction and any on in correction.staves {
+            earlier.change.is_on(on.staff) and later.is_on(on.staff)
+          }))
     }
     :agreed(agreement) => moved_bars
       or (earlier.change.correction() is some(correction_id)
         and state.corrections.row((id, correction_id)) is some(correction)
         and state.scores.row(id) is some(score)
         and score.parts.get(agreement.part - 1) is some(part)
-        and any on in correction.staves { part.staves.has(on.staff) })
+        and any on in correction.staves {
+          earlier.change.is_on(on.staff) and part.staves.has(on.staff)
+        })
     :released => true
     :created(_) => false
   }
@@ -232,7 +236,7 @@ pub spec fn nobody_missed_a_change(before: State, after: State) -> Bool {
   }
 }
 
-// What that rests on: bars, corrections and parts each know their latest event.
+// What that rests on: bars, parts and a correction's staves each know their latest event.
 pub spec fn remembers_its_history(state: State) -> Bool {
   every key: (Text, Int) {
     if state.history.row(key) is some(event) {
@@ -244,8 +248,10 @@ pub spec fn remembers_its_history(state: State) -> Bool {
         and if event.change.correction() is some(correction_id) {
           state.corrections.row((key.0, correction_id)) is some(correction)
             and every on in correction.staves {
-              key.1 <= on.changed_in and every part in score.parts {
-                key.1 <= part.changed_in or not part.staves.has(on.staff)
+              if event.change.is_on(on.staff) {
+                key.1 <= on.changed_in and every part in score.parts {
+                  key.1 <= part.changed_in or not part.staves.has(on.staff)
+                }
               }
             }
         }

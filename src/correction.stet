@@ -6,7 +6,7 @@ import unicode
 import server/store
 import ./bars { Anchor }
 import ./history { Revision, Stamp }
-import ./score { StaffNumber }
+import ./score { StaffList, StaffNumber }
 import ./spans { Span }
 
 pub type Remark = Text
@@ -71,11 +71,51 @@ table status_after(step: Step, status: Status) -> Status? {
   _        | _                    => none
 }
 
-pub fn Correction.take_step(edit self, step: Step, revision: Revision) {
-  status = status_after(step, @status())
-    else fail error.conflict("can't {step} a correction that is {@status()}", code: "wrong_status")
+// When it was raised, or last took a step on one of the named staves. With none named, all count.
+pub fn Correction.changed_in(self, named: StaffList?) -> Revision {
+  var latest = @finding.raised.revision
+  for on in @staves {
+    if named?.has(on.staff) else true { latest = max(latest, on.changed_in) }
+  }
 
-  @staves = @staves.map(on => Progress { staff: on.staff, changed_in: revision, status })
+  latest
+}
+
+// The staves that are to take a step, in ascending order: those that are named, or else all that
+// can.
+pub fn Correction.staves_for(self, step: Step, named: StaffList?) -> List<StaffNumber> {
+  if named is some(staves)
+      and staves.first_where(staff => not @staves.any(on => on.staff == staff)) is some(stray) {
+    fail error.bad_request("the correction isn't on staff {stray}", code: "no_such_staff")
+  }
+
+  var chosen = List<StaffNumber>()
+  for on in @staves {
+    if not (named?.has(on.staff) else true) { continue }
+    if status_after(step, on.status) is not none {
+      chosen.push(on.staff)
+    } else if named is not none {
+      fail error.conflict(
+        "can't {step} a correction that is {on.status} on staff {on.staff}",
+        code: "wrong_status",
+      )
+    }
+  }
+
+  if chosen.is_empty() {
+    fail error.conflict("can't {step} a correction that is {@status()}", code: "wrong_status")
+  }
+
+  chosen
+}
+
+// The staves have to come from `staves_for`.
+pub fn Correction.take_step(edit self, step: Step, staves: [StaffNumber], revision: Revision) {
+  @staves = @staves.map(on => {
+    if not staves.has(on.staff) { return on }
+    status = status_after(step, on.status) else panic("each of the staves can take the step")
+    Progress { staff: on.staff, changed_in: revision, status }
+  })
 }
 
 pub Correction is store.Row {

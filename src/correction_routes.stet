@@ -112,7 +112,7 @@ fn raise(edit state: State, tx: Tx, id: Str, correction_id: Str, new: NewCorrect
   state.record(tx, id, score, :raised(raising), new.revision)
 }
 
-data StepTaken is Json { revision: Revision, note: Remark? = none }
+data StepTaken is Json { revision: Revision, staves: StaffList? = none, note: Remark? = none }
 
 fn take_step(
   caller: SignedIn<Text>,
@@ -135,17 +135,37 @@ table action_for(step: Step) -> access.Action {
   :reopen  => :reopen
 }
 
-spec fn can_step(state: State, id: Str, correction_id: Str, step: Step, seen: Int) -> Bool {
+spec fn can_take(on: Progress, step: Step) -> Bool {
+  (step, on.status) is (:resolve, :open) | (:close, :resolved) | (:reopen, :resolved | :closed)
+}
+
+spec fn staves_can_step(correction: Correction, step: Step, taken: StepTaken) -> Bool {
+  if taken.staves is some(named) {
+    (every staff in named {
+      any on in correction.staves { on.staff == staff }
+    })
+      and every on in correction.staves {
+        if named.has(on.staff) { can_take(on, step) and on.changed_in <= taken.revision }
+      }
+  } else {
+    (any on in correction.staves { can_take(on, step) })
+      and every on in correction.staves { on.changed_in <= taken.revision }
+  }
+}
+
+spec fn can_step(state: State, id: Str, correction_id: Str, step: Step, taken: StepTaken) -> Bool {
   state.scores.row(id) is some(score)
     and score.released is none
     and state.corrections.row((id, correction_id)) is some(correction)
-    and (every on in correction.staves { on.staff <= score.staves.size })
-    and (step, correction.status()) is (:resolve, :open)
-      | (:close, :resolved)
-      | (:reopen, :resolved | :closed)
-    and correction.staves[0].changed_in <= seen <= score.revision
+    and staves_can_step(correction, step, taken)
+    and (every on in correction.staves {
+      if can_take(on, step) and (taken.staves?.has(on.staff) else true) {
+        on.staff <= score.staves.size
+      }
+    })
+    and correction.finding.raised.revision <= taken.revision <= score.revision
     and every revision: Int {
-      if revision > seen and state.history.row((id, revision)) is some(event) {
+      if revision > taken.revision and state.history.row((id, revision)) is some(event) {
         not event.cuts(correction.finding.anchor)
       }
     }
@@ -159,7 +179,7 @@ fn step_correction(
   step: Step,
   taken: StepTaken,
 ) {
-  claim succeeds == can_step(old state, id, correction_id, step, taken.revision)
+  claim succeeds == can_step(old state, id, correction_id, step, taken)
 
   // The event is what was asked for, and the rules hold the correction to the event.
   claim if succeeds {
@@ -170,17 +190,21 @@ fn step_correction(
         | (:reopen, :reopened(told))
       and told.correction == correction_id
       and told.note == taken.note
+      and (old state).corrections.row((id, correction_id)) is some(was)
+      and every on in was.staves {
+        event.change.is_on(on.staff) == (taken.staves?.has(on.staff) else can_take(on, step))
+      }
   }
 
   var score = state.score_to_change(id), correction = state.correction(id, correction_id)
-  score.check_seen(taken.revision, correction.staves[0].changed_in)
+  score.check_seen(taken.revision, correction.changed_in(taken.staves))
   if state.cut_after(id, correction.finding.anchor, taken.revision) is some(revision) {
     fail error.conflict("it lost bars in revision {revision}, so look again", code: "stale")
   }
 
-  staves = correction.staves.map(on => on.staff)
+  staves = correction.staves_for(step, taken.staves)
   score.touch_staves(staves)
-  correction.take_step(step, score.revision)
+  correction.take_step(step, staves, score.revision)
   handling = Handling {
     correction: correction_id,
     staves: correction.listing(staves),

@@ -1,6 +1,8 @@
 import tasks
-import server/scenarios
-import ./office { bar_edit, finding, finding_on, quartet, refusal, seen, trio, with_office }
+import server/scenarios { kill, start }
+import ./office {
+  bar_edit, finding, finding_on, hire, quartet, refusal, seen, seen_on, trio, with_office,
+}
 
 with scenarios
 
@@ -220,8 +222,109 @@ test "a raising has either a staff, or a list of different staves that are in th
 
 test "a list of one staff is the same as that staff" {
   with_office(quartet, o => {
-    id = o.editor.get(o.raise_on([2])).text_at("id")
+    path = o.raise_on([2])
+    id = o.editor.get(path).text_at("id")
     expect o.latest("change").replace(id, "ID")
       == `{"type":"raised","correction":"ID","staff":2,"bars":{"first":4,"last":6}}`
+    expect refusal(o.step_on(path, "resolve", [])) == "400 bad_request"
+    expect refusal(o.step_on(path, "resolve", [2, 2])) == "400 bad_request"
+    expect o.step_on(path, "resolve", [2]).int_at("revision") == 3
+    expect o.latest("change").replace(id, "ID") == `{"type":"resolved","correction":"ID"}`
+  })
+}
+
+test "a part waits only for its own staves, and a release waits for all of them" {
+  with_office(quartet, o => {
+    path = o.raise_on([1, 2, 3, 4])
+    expect o.step_on(path, "resolve", [3, 1]).int_at("revision") == 3
+    expect o.latest("change.staves") == "[1,3]"
+    expect o.step(path, "close").text_at("status") == "open"
+    expect o.latest("change.staves") == "[1,3]"
+    expect o.statuses(path) == "closed open closed open" and o.unclosed() == [0, 1, 1, 1]
+    expect o.agree(1).int_at("revision") == 5
+    for reply in [o.agree(3), o.agree(4), o.release()] {
+      expect refusal(reply) == "409 unclosed_corrections"
+    }
+
+    for (query, count) in [
+      ("part=3", 1),
+      ("part=3&status=open", 1),
+      ("staff=3&status=closed", 1),
+      ("status=closed", 1),
+      ("part=1&status=open", 0),
+      ("part=1&staff=2", 0),
+      ("status=resolved", 0),
+    ] {
+      expect o.editor.get("{o.score}/corrections?{query}").int_at("items.size") == count
+    }
+
+    kill()
+    start([])
+    expect o.step(path, "resolve").text_at("status") == "resolved"
+    expect o.latest("change.staves") == "[2,4]"
+    expect refusal(o.step(path, "resolve")) == "409 wrong_status"
+    expect o.step(path, "close").text_at("status") == "closed"
+    expect o.editor.get(o.score).int_at("parts.0.agreed.revision") == 5
+    for part in 2..=4 { expect o.agree(part).status() == 200 }
+    expect o.release().int_at("released.revision") == 11
+  })
+}
+
+test "people who work on different staves don't get in each other's way" {
+  with_office(quartet, o => {
+    pat = hire(o.editor, "pat", "proofreader")
+    path = o.raise_on([1, 2])
+    _ = o.step(path, "resolve")
+    expect o.step_on(path, "close", [1]).int_at("revision") == 4
+    expect refusal(pat.post("{path}/close", seen(3))) == "409 stale"
+    expect refusal(pat.post("{path}/reopen", seen_on([1], 3))) == "409 stale"
+    expect pat.post("{path}/close", seen_on([2], 3)).int_at("revision") == 5
+    expect refusal(o.proofreader.post("{o.score}/parts/4/agree", seen(4))) == "409 stale"
+    expect o.proofreader.post("{o.score}/parts/1/agree", seen(4)).int_at("revision") == 6
+
+    for part in [2, 4] { _ = o.agree(part) }
+    expect pat.post("{path}/reopen", seen_on([2], 8)).int_at("revision") == 9
+    expect o.latest("canceled_agreements") == "[2,4]" and o.agreed() == [1]
+    expect refusal(o.step_on(path, "resolve", [1, 2])) == "409 wrong_status"
+    expect refusal(o.step_on(path, "resolve", [1, 3])) == "400 no_such_staff"
+    expect refusal(o.engraver.post("{path}/close", seen_on([2], 9))) == "403 wrong_role"
+    expect o.revision() == 9 and o.statuses(path) == "closed open"
+  })
+}
+
+test "a step on one staff is outdated by the raising or a lost bar, but not by an insertion" {
+  with_office(quartet, o => {
+    resolve = "{o.raise_on([1, 2])}/resolve"
+    for staff in [1, 3] {
+      expect refusal(o.engraver.post(resolve, seen_on([staff], 1))) == "409 stale"
+    }
+
+    _ = o.edit_bars("insert", 5, 2)
+    expect o.engraver.post(resolve, seen_on([1], 2)).json_at("bars")
+      == `[{"first":4,"last":4},{"first":7,"last":8}]`
+    expect o.edit_bars("delete", 4, 1).int_at("revision") == 5
+    expect refusal(o.engraver.post(resolve, seen_on([2], 4))) == "409 stale"
+    shown = o.engraver.post(resolve, seen_on([2], 5))
+    expect shown.int_at("revision") == 6 and shown.text_at("status") == "resolved"
+    expect shown.json_at("bars") == `[{"first":6,"last":7}]` and shown.int_at("deleted_bars") == 1
+  })
+}
+
+test "of steps that race, one wins on each staff" {
+  with_office(quartet, o => {
+    path = o.raise_on([1, 2, 3])
+    _ = o.step(path, "resolve")
+    replies = simulate(only: [], () => tasks.map_index(3, i => match i {
+      0 => o.proofreader.post("{path}/close", seen_on([1], 3))
+      1 => o.proofreader.post("{path}/close", seen_on([2, 3], 3))
+      else => o.proofreader.post("{path}/reopen", seen_on([3], 3))
+    }))
+
+    expect replies[0].status() == 200 and o.revision() == 5
+    if replies[1].status() == 200 {
+      expect refusal(replies[2]) == "409 stale" and o.statuses(path) == "closed closed closed"
+    } else {
+      expect refusal(replies[1]) == "409 stale" and o.statuses(path) == "closed resolved open"
+    }
   })
 }

@@ -113,6 +113,22 @@ pub fn Office.step(self, correction: Str, step: Str) -> Reply {
   client.post("{correction}/{step}", seen(@revision()))
 }
 
+// The body of a step that names its staves.
+pub fn seen_on(staves: List<Int>, revision: Int) -> Text {
+  json.object().put("revision", revision).put("staves", staves).finish()
+}
+
+pub fn Office.step_on(self, correction: Str, step: Str, staves: List<Int>) -> Reply {
+  client = if step == "resolve" { @engraver } else { @proofreader }
+  client.post("{correction}/{step}", seen_on(staves, @revision()))
+}
+
+// The status of each of a correction's staves, as in "closed open".
+pub fn Office.statuses(self, correction: Str) -> Text {
+  shown = @editor.get(correction)
+  List.filled_by(shown.int_at("staves.size"), at => shown.text_at("staves.{at}.status")).join(" ")
+}
+
 pub fn Office.agree(self, part: Int) -> Reply {
   @proofreader.post("{@score}/parts/{part}/agree", seen(@revision()))
 }

@@ -414,6 +414,42 @@ test "a raising lists all of its staves if there are several, and touches each o
   expect rule_against("pia", none, both, lie, touched: [1, 2]) == rule
 }
 
+test "a step changes just the staves that its event lists, and touches just their parts" {
+  rule = "a correction changes just as the history says"
+  was = on_both((:resolved, 1), (:resolved, 1))
+  now = on_both((:closed, 2), (:resolved, 1))
+  told = Change.closed(Handling { ..handling, staves: [1] })
+  expect rule_against("pia", was, now, told) == ""
+  expect rule_against("eno", was, now, told) == "an engraver never closes a correction"
+  expect rule_against("pia", was, now, told, touched: [1, 2])
+    == "a change leaves the parts that it doesn't touch alone"
+  expect rule_against("pia", was, now, :closed(Handling { ..handling, staves: [1, 2] })) == rule
+  for status in Status.all {
+    expect rule_against("pia", was, on_both((:closed, 2), (status, 2)), told, [1, 2]) == rule
+  }
+}
+
+test "a staff isn't closed because another was resolved" {
+  was = on_both((:resolved, 1), (:open, 1))
+  told = Change.closed(Handling { ..handling, staves: [1, 2] })
+  expect rule_against("pia", was, on_both((:closed, 2), (:closed, 2)), told, touched: [1, 2])
+    == "each step of a correction is taken by its own role"
+}
+
+test "an unclosed staff holds up its own part and the release, but no other part" {
+  half_done = on_both((:closed, 1), (each(:open, :resolved), 1))
+  var before = with_duet(), agreed = with_agreed_duet()
+  before.corrections.insert(("s", "c"), half_done)
+  agreed.corrections.insert(("s", "c"), half_done)
+  flute = Change.agreed(Agreement { part: 1 })
+  expect rule_against_revision(before, "pia", score => score.parts[0].agreement = signed, flute)
+    == ""
+  expect rule_against_revision(before, "pia", score => score.parts[1].agreement = signed)
+    == "a part is only agreed with all of its corrections closed"
+  expect rule_against_release(agreed, "edda")
+    == "a released score has every part agreed and every correction closed"
+}
+
 test "an agreement or a release is in the history, and has its author's name" {
   rule = "an agreement or a release is in the history, and has its author's name"
   for forged in [
@@ -537,6 +573,20 @@ test "nobody acts on something that changed after they looked" {
     == needs_latest
   expect rule_against_seen(with_deleted_bar(8), "pia", seen, state => close_slip(edit state))
     == if seen == 2 or seen == 3 { "" } else { rule }
+}
+
+test "a step is outdated by a step on its own staff, and not on another" {
+  (flute_in, cello_in) = each((2, 3), (3, 2))
+  var before = with_deleted_bar(8)
+  before.corrections.put(("s", "c"), on_both((:resolved, flute_in), (:resolved, cello_in)))
+  broken = rule_against_seen(before, "pia", 2, state => {
+    state.corrections.put(("s", "c"), on_both((:resolved, flute_in), (:closed, 4)))
+    told = Change.closed(Handling { ..handling, staves: [2] })
+    revise(edit state, "pia", score => score.parts[1].changed_in = 4, told)
+  })
+
+  expect broken
+    == if cello_in == 2 { "" } else { "nobody acts on something that changed after they looked" }
 }
 
 test "a release has to name the latest revision, even if that was only an agreement" {

@@ -37,8 +37,9 @@ try:
         assert read_score(pia, shown["score"]["id"]) == shown
 
     close = f"/scores/{quartet['score']['id']}/corrections/{quartet['corrections'][0]['id']}/close"
-    assert call(pia, "POST", close, {"revision": 2}, refused=409)["error"] == "stale"
-    closed = call(pia, "POST", close, {"revision": 3})
+    refusal = call(pia, "POST", close, {"revision": 2, "staves": [2]}, refused=409)
+    assert refusal["error"] == "stale"
+    closed = call(pia, "POST", close, {"revision": 3, "staves": [2]})
     assert closed["revision"] == 5 and closed["staves"] == [{"staff": 2, "status": "closed"}]
     changed = read_score(pia, quartet["score"]["id"])
     assert changed["score"]["parts"][0]["agreed"]["revision"] == 4

@@ -3,7 +3,9 @@
 import json
 import random
 import server/scenarios { Reply, TestClient, kill, start }
-import ./office { bar_edit, finding, hire, refusal, seen, signed_in, trio, with_server }
+import ./office {
+  bar_edit, finding, finding_on, hire, refusal, seen, seen_on, signed_in, trio, with_server,
+}
 
 // There are two people in each role, so that work can't be put down to the wrong one unnoticed.
 table Who | role: Str {
@@ -15,11 +17,14 @@ table Who | role: Str {
   eve     | "engraver"
 }
 
+// A mark, and the staves that a step names, if it names any.
+data Pick { mark: Int, staves: List<Int>? = none }
+
 type Job =
-  | raise(staff: Int, first: Int, count: Int)
-  | resolve(mark: Int)
-  | close(mark: Int)
-  | reopen(mark: Int)
+  | raise(staves: List<Int>, first: Int, count: Int)
+  | resolve(Pick)
+  | close(Pick)
+  | reopen(Pick)
   | insert(at: Int, count: Int)
   | delete(at: Int, count: Int)
   | agree(part: Int)
@@ -34,16 +39,28 @@ fn owners_of(job: Job) -> List<Who> {
 }
 
 // As in `office.trio`.
-fn parts_with(staff: Int) -> List<Int> {
-  if staff == 1 { [1, 2] } else { [3] }
+fn parts_with(staves: [Int]) -> List<Int> {
+  [1, 2, 3].filter(part => if part == 3 { staves.has(2) or staves.has(3) } else { staves.has(1) })
 }
 
 // `seen` is the revision that its sender says that they were reading.
 data Order { score: Int, who: Who, job: Job, seen: Int }
 
-data Mark { staff: Int, size: Int, raised_in: Int, status: Text = "open" }
+data Mark { statuses: Map<Int, Text>, size: Int, raised_in: Int }  // a status for each staff
 
-data Touched { bars: Bool = false, marks: List<Int> = [], parts: List<Int> = [] }
+fn Mark.staves_that_are(self, statuses: [Str]) -> List<Int> {
+  @statuses.keys().sorted().filter(staff => statuses.has(@statuses[staff]))
+}
+
+fn Mark.unclosed(self) -> List<Int> { @staves_that_are(["open", "resolved"]) }
+
+// `stepped` is the staves that took a step. Anything else that touches a mark touches all of it.
+data Touched {
+  bars: Bool = false,
+  marks: List<Int> = [],
+  stepped: List<Int>? = none,
+  parts: List<Int> = [],
+}
 
 // One revision. The first has no job, since it created the score.
 data Entry { who: Who, job: Job? = none, touched: Touched = Touched {}, canceled: List<Int> = [] }
@@ -68,27 +85,39 @@ fn Paper.check_log(self, seen: Int, is_in_the_way: fn(Touched) -> Bool) {
 }
 
 fn Paper.unclosed_in(self, part: Int) -> Int {
-  @marks.count(mark => mark.status != "closed" and parts_with(mark.staff).has(part))
+  @marks.count(mark => parts_with(mark.unclosed()).has(part))
 }
 
-fn Paper.restamp(edit self, pick: Int, seen: Int, from: [Str], to: Str) -> Touched {
-  refuse_if(pick >= @marks.size, "404 not_found")
-  @check_log(seen, touched => touched.marks.has(pick))
-  refuse_if(not from.has(@marks[pick].status), "409 wrong_status")
-  @marks[pick].status = to
-  Touched { marks: [pick], parts: parts_with(@marks[pick].staff) }
+fn Paper.restamp(edit self, pick: Pick, seen: Int, from: [Str], to: Str) -> Touched {
+  refuse_if(pick.mark >= @marks.size, "404 not_found")
+  @check_log(
+    seen,
+    touched => touched.marks.has(pick.mark) and match (pick.staves, touched.stepped) {
+      (some(named), some(stepped)) => named.any(staff => stepped.has(staff))
+      else => true
+    },
+  )
+
+  edit mark = @marks[pick.mark]
+  able = mark.staves_that_are(from)
+  staves = pick.staves else able
+  refuse_if(staves.any(staff => not mark.statuses.has(staff)), "400 no_such_staff")
+  refuse_if(staves.is_empty() or staves.any(staff => not able.has(staff)), "409 wrong_status")
+  for staff in staves { mark.statuses[staff] = to }
+  Touched { marks: [pick.mark], stepped: staves.sorted(), parts: parts_with(staves) }
 }
 
 fn Paper.do_job(edit self, job: Job, seen: Int) -> Touched {
   match job {
-    :raise(staff, first, count) => {
+    :raise(staves, first, count) => {
       @check_log(seen, touched => touched.bars)
-      refuse_if(staff > 3, "400 no_such_staff")
+      refuse_if(staves.any(staff => staff > 3), "400 no_such_staff")
       refuse_if(first + count - 1 > @bars.size, "400 no_such_bars")
       mark = @marks.size
       for at in first - 1..first - 1 + count { @bars[at].push(mark) }
-      @marks.push(Mark { staff, size: count, raised_in: @log.size + 1 })
-      Touched { marks: [mark], parts: parts_with(staff) }
+      statuses: Map<Int, Text> = Map.of(staves, staff => (staff, "open"))
+      @marks.push(Mark { statuses, size: count, raised_in: @log.size + 1 })
+      Touched { marks: [mark], parts: parts_with(staves) }
     }
     :resolve(pick) => @restamp(pick, seen, ["open"], "resolved")
     :close(pick) => @restamp(pick, seen, ["resolved"], "closed")
@@ -117,7 +146,7 @@ fn Paper.do_job(edit self, job: Job, seen: Int) -> Touched {
     }
     :release => {
       @check_log(seen, _ => true)
-      refuse_if(@marks.any(mark => mark.status != "closed"), "409 unclosed_corrections")
+      refuse_if(@marks.any(mark => not mark.unclosed().is_empty()), "409 unclosed_corrections")
       refuse_if(@agreed_in.size < 3, "409 parts_not_agreed")
       @released_in = @log.size + 1
       Touched {}
@@ -139,13 +168,22 @@ fn Paper.attempt(edit self, order: Order) -> Text {
 // A score on the server, and the ids of its corrections in the order that they were raised.
 data Remote { path: Text, ids: List<Text> = [] }
 
+// The path and the body of a step.
+fn Remote.step(self, name: Str, pick: Pick, revision: Int) -> (Text, Text) {
+  body = if pick.staves is some(staves) { seen_on(staves, revision) } else { seen(revision) }
+  ("corrections/{@ids.get(pick.mark) else "none"}/{name}", body)
+}
+
 fn Remote.send(self, client: TestClient, job: Job, revision: Int) -> Reply {
   (path, body) = match job {
-    :raise(staff, first, count) =>
+    // A single staff is sent as `staff` half of the time.
+    :raise([staff], first, count) if first % 2 == 0 =>
       ("corrections", finding(staff, first, first + count - 1, revision))
-    :resolve(pick) => ("corrections/{@ids.get(pick) else "none"}/resolve", seen(revision))
-    :close(pick) => ("corrections/{@ids.get(pick) else "none"}/close", seen(revision))
-    :reopen(pick) => ("corrections/{@ids.get(pick) else "none"}/reopen", seen(revision))
+    :raise(staves, first, count) =>
+      ("corrections", finding_on(staves, first, first + count - 1, revision))
+    :resolve(pick) => @step("resolve", pick, revision)
+    :close(pick) => @step("close", pick, revision)
+    :reopen(pick) => @step("reopen", pick, revision)
     :insert(at, count) => ("bars/insert", bar_edit(at, count, revision))
     :delete(at, count) => ("bars/delete", bar_edit(at, count, revision))
     :agree(part) => ("parts/{part}/agree", seen(revision))
@@ -155,20 +193,37 @@ fn Remote.send(self, client: TestClient, job: Job, revision: Int) -> Reply {
   client.post("{@path}/{path}", body)
 }
 
-// Its bars, staff, part or correction are sometimes just past the last that there are.
+fn any_staff_or_part(edit rng: random.Rng) -> Int {
+  if rng.below(12) == 0 { 4 } else { 1 + rng.below(3) }
+}
+
+fn any_staves(edit rng: random.Rng, most: Int) -> List<Int> {
+  var staves = List<Int>()
+  for _ in 0..=rng.below(most) { staves.push_unique(any_staff_or_part(edit rng)) }
+  staves
+}
+
+// Its bars, staves, part or correction are sometimes just past the last that there are.
 fn any_job(edit rng: random.Rng, paper: Paper) -> Job {
   (at, count) = (1 + rng.below(paper.bars.size + 2), 1 + rng.below(4))
-  mark = rng.below(paper.marks.size + 1)
-  staff_or_part = if rng.below(12) == 0 { 4 } else { 1 + rng.below(3) }
+
+  // Steps crowd onto the newest mark, so that they often meet.
+  mark = if rng.below(2) == 0 {
+    max(paper.marks.size - 1, 0)
+  } else {
+    rng.below(paper.marks.size + 1)
+  }
+
+  pick = Pick { mark, staves: if rng.below(2) == 0 { some(any_staves(edit rng, 2)) } else { none } }
   match rng.below(12) {
-    0 => :raise(staff_or_part, at, count)
-    1 | 2 => :resolve(mark)
-    3 | 4 => :close(mark)
-    5 => :reopen(mark)
+    0 => :raise(any_staves(edit rng, 4), at, count)
+    1 | 2 => :resolve(pick)
+    3 | 4 => :close(pick)
+    5 => :reopen(pick)
     6 => :insert(at, count)
     7 => if rng.below(8) == 0 { :delete(1, paper.bars.size) } else { :delete(at, count) }
     8 => :release
-    else => :agree(staff_or_part)
+    else => :agree(any_staff_or_part(edit rng))
   }
 }
 
@@ -184,7 +239,10 @@ fn any_order(edit rng: random.Rng, papers: [Paper]) -> Order {
 
 fn jobs_to_finish(paper: Paper) -> List<Job> {
   var jobs = List<Job>()
-  for mark in 0..paper.marks.size { jobs.extend([Job.resolve(mark), :close(mark)]) }
+  for mark in 0..paper.marks.size {
+    jobs.extend([Job.resolve(Pick { mark }), :close(Pick { mark })])
+  }
+
   for part in 1..=3 { jobs.extend([Job.agree(part), :release]) }
   jobs
 }
@@ -225,6 +283,16 @@ fn Paper.expect_stamp(self, shown: Reply, path: Str, revision: Int?) {
   }
 }
 
+fn Mark.expect_statuses(self, shown: Reply, path: Str) {
+  staves = @statuses.keys().sorted()
+  expect shown.int_at("{path}.staff") == staves[0]
+  expect shown.text_at("{path}.status")
+    == ["open", "resolved", "closed"].first_where(status => @statuses.values().has(status))
+  entries =
+    staves.map(staff => json.object().put("staff", staff).put("status", @statuses[staff]).finish())
+  expect shown.json_at("{path}.staves") == "[{entries.join(",")}]"
+}
+
 fn expect_alike(reader: TestClient, remote: Remote, paper: Paper) {
   shown = reader.get(remote.path)
   expect shown.int_at("bars") == paper.bars.size and shown.int_at("revision") == paper.log.size
@@ -249,9 +317,35 @@ fn expect_alike(reader: TestClient, remote: Remote, paper: Paper) {
 
     expect pointed_at == marked
     expect listed.int_at("items.{at}.deleted_bars") == mark.size - marked.size
-    expect listed.text_at("items.{at}.status") == mark.status
-    expect listed.int_at("items.{at}.staff") == mark.staff
+    mark.expect_statuses(listed, "items.{at}")
     paper.expect_stamp(listed, "items.{at}.raised", mark.raised_in)
+  }
+}
+
+// Tries every part, staff and status together. 0 or "" leaves that filter out.
+fn expect_filters(reader: TestClient, remote: Remote, paper: Paper) {
+  for part in 0..=3 {
+    for staff in 0..=3 {
+      for status in ["", "open", "resolved", "closed"] {
+        var query = "limit=200", wanted = List<Text>()
+        if part != 0 { query += "&part={part}" }
+        if staff != 0 { query += "&staff={staff}" }
+        if status != "" { query += "&status={status}" }
+        for at, mark in paper.marks {
+          passes = mark.statuses.any((own, own_status) => {
+            (part == 0 or parts_with([own]).has(part))
+              and (staff == 0 or staff == own)
+              and (status == "" or status == own_status)
+          })
+
+          if passes { wanted.push(remote.ids[at]) }
+        }
+
+        listed = reader.get("{remote.path}/corrections?{query}")
+        expect wanted
+          == List.filled_by(listed.int_at("items.size"), at => listed.text_at("items.{at}.id"))
+      }
+    }
   }
 }
 
@@ -259,19 +353,29 @@ fn with_span(take object: json.Writer, first: Int, count: Int) -> json.Writer {
   object.put("first", first).put("last", first + count - 1)
 }
 
+fn Entry.told_step(self, name: Str, paper: Paper, ids: [Text]) -> json.Writer {
+  mark = @touched.marks[0]
+  told = json.object().put("type", name).put("correction", ids[mark])
+  if paper.marks[mark].statuses.size == 1 { return told }
+  told.put("staves", @touched.stepped else panic("it's a step"))
+}
+
 // The `change` that the history should show.
-fn Entry.told(self, ids: [Text]) -> Text {
+fn Entry.told(self, paper: Paper, ids: [Text]) -> Text {
   of_type = json.object()
   job = @job else return of_type.put("type", "created").put("bars", 10).finish()
   told = match job {
-    :raise(staff, first, count) => of_type
-      .put("type", "raised")
-      .put("correction", ids[@touched.marks[0]])
-      .put("staff", staff)
-      .object("bars", with_span(json.object(), first, count))
-    :resolve(pick) => of_type.put("type", "resolved").put("correction", ids[pick])
-    :close(pick) => of_type.put("type", "closed").put("correction", ids[pick])
-    :reopen(pick) => of_type.put("type", "reopened").put("correction", ids[pick])
+    :raise(staves, first, count) => {
+      var raised = of_type
+        .put("type", "raised")
+        .put("correction", ids[@touched.marks[0]])
+        .put("staff", staves.sorted()[0])
+      if staves.size > 1 { raised = raised.put("staves", staves.sorted()) }
+      raised.object("bars", with_span(json.object(), first, count))
+    }
+    :resolve(_) => @told_step("resolved", paper, ids)
+    :close(_) => @told_step("closed", paper, ids)
+    :reopen(_) => @told_step("reopened", paper, ids)
     :insert(at, count) => with_span(of_type.put("type", "bars_inserted"), at, count)
     :delete(at, count) => with_span(of_type.put("type", "bars_deleted"), at, count)
     :agree(part) => of_type.put("type", "agreed").put("part", part)
@@ -293,7 +397,7 @@ fn expect_history(reader: TestClient, path: Str, paper: Paper, ids: [Text], revi
     for at, revision in chunk {
       entry = paper.log[revision - 1]
       paper.expect_stamp(page, "items.{at}", revision)
-      expect page.json_at("items.{at}.change") == entry.told(ids)
+      expect page.json_at("items.{at}.change") == entry.told(paper, ids)
       expect page.json_at("items.{at}.canceled_agreements") == json.encode(entry.canceled)
     }
 
@@ -322,12 +426,15 @@ test "the server agrees with pencil and paper" with scenarios {
       path: "/scores/{clients[Int(Who.ed)].post("/scores", trio).text_at("id")}",
     })
 
-    for order in orders {
+    for number, order in orders {
       reply = remotes[order.score].send(clients[Int(order.who)], order.job, order.seen)
       outcome = if reply.status() < 300 { "{reply.status()}" } else { refusal(reply) }
       expect outcome == papers[order.score].attempt(order)
       if reply.status() == 201 { remotes[order.score].ids.push(reply.text_at("id")) }
       for at, paper in papers { expect_alike(admin, remotes[at], paper) }
+      if number % 50 == 49 {
+        expect_filters(admin, remotes[order.score], papers[order.score])
+      }
     }
 
     kill()
@@ -374,4 +481,23 @@ test "the sessions meet every refusal, and each kind of job is both late and too
     "409 unclosed_corrections",
     "409 wrong_status",
   ]
+}
+
+test "the sessions have steps that miss another on the same correction, with and without staves" {
+  var outcomes = Set<(Bool, Text)>()
+  for seed in 0..seeds {
+    var papers = two_papers()
+    for order in session(seed) {
+      edit paper = papers[order.score]
+      missed = paper.log.last_items(max(paper.log.size - order.seen, 0)).map(entry => entry.touched)
+      outcome = paper.attempt(order)
+      if order.job is :resolve(pick) | :close(pick) | :reopen(pick)
+          and missed.any(touched => touched.marks.has(pick.mark) and touched.stepped is not none) {
+        _ = outcomes.add((pick.staves is not none, outcome))
+      }
+    }
+  }
+
+  expect outcomes.has((true, "200")) and outcomes.has((true, "409 stale"))
+  expect outcomes.has((false, "409 stale")) and not outcomes.has((false, "200"))
 }

@@ -4,7 +4,9 @@ import tasks
 import server/access_test { Customer }
 import server/request_search
 import server/scenarios { Reply, as_user }
-import ./office { Office, bar_edit, finding, hire, signed_in, trio, with_office, with_server }
+import ./office {
+  Office, bar_edit, finding, hire, seen_on, signed_in, trio, with_office, with_server,
+}
 
 with scenarios
 
@@ -91,5 +93,24 @@ test "whatever fails, corrections that are raised together are each kept once" {
 
     expect tasks.map_index(3, i => raise_once(o, i + 1)).all(reply => reply.status() == 201)
     expect o.editor.get("{o.score}/corrections").int_at("items.size") == 3 and o.revision() == 4
+  })
+}
+
+fn reopen_once(o: Office, path: Str) -> Reply {
+  o.proofreader.with_header("idempotency-key", "reopen").post("{path}/reopen", seen_on([1, 3], 5))
+}
+
+test "whatever fails, all of a step's staves take it, or none does" {
+  with_office(o => {
+    path = o.raise_on([1, 2, 3])
+    for step in ["resolve", "close"] { _ = o.step(path, step) }
+    _ = o.agree(3)
+    reply = simulate(() => reopen_once(o, path))
+    is_saved = o.revision() == 6
+    if reply.end is :status(200) { expect is_saved }
+    expect o.statuses(path) == if is_saved { "open closed open" } else { "closed closed closed" }
+    expect o.agreed().is_empty() == is_saved
+
+    expect reopen_once(o, path).int_at("revision") == 6 and o.unclosed() == [1, 1, 1]
   })
 }

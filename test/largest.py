@@ -3,6 +3,7 @@
 from service import call, hire, log_in, print_slowest, read_all, start
 
 BARS, STAVES, PARTS, CORRECTIONS = 10_000, 200, 200, 200
+EVERY_STAFF = list(range(1, STAVES + 1))
 CLEF = "\U0001d11e"  # four bytes, and twelve as JSON escapes it
 
 server = start()
@@ -14,7 +15,7 @@ try:
         "title": name,
         "bars": BARS - 1,
         "staves": [name] * STAVES,
-        "parts": [{"name": name, "staves": list(range(1, STAVES + 1))}] * PARTS,
+        "parts": [{"name": name, "staves": EVERY_STAFF}] * PARTS,
     })["id"]
     revision = 1
 
@@ -25,8 +26,9 @@ try:
         return reply
 
     ids = [
-        change(proofreader, "corrections", staff=STAVES, first_bar=1, last_bar=BARS - 1,
-               text=CLEF * 4000)["id"]
+        change(proofreader, "corrections", first_bar=1, last_bar=BARS - 1, text=CLEF * 4000,
+               **place)["id"]
+        for place in [{"staff": STAVES}, {"staves": EVERY_STAFF[::-1]}]
         for _ in range(CORRECTIONS)
     ]
     assert change(engraver, "bars/insert", at=5000, count=1)["bars"] == BARS
@@ -38,11 +40,17 @@ try:
     assert [item["id"] for item in listed] == ids
     around_new_bar = [{"first": 1, "last": 4999}, {"first": 5001, "last": BARS}]
     assert all(item["bars"] == around_new_bar for item in listed)
+    assert listed[-1]["staves"] == [{"staff": staff, "status": "open"} for staff in EVERY_STAFF]
+    on_first_staff = read_all(editor, f"{score}/corrections", f"&part={PARTS}&staff=1")
+    assert on_first_staff == listed[CORRECTIONS:]
+    parts = call(editor, "GET", score)["parts"]
+    assert [part["unclosed_corrections"] for part in parts] == [len(ids)] * PARTS
 
     assert change(engraver, "bars/delete", at=2, count=BARS - 1)["bars"] == 1
-    for correction in ids:
-        change(engraver, f"corrections/{correction}/resolve", note=CLEF * 4000)
-        assert change(proofreader, f"corrections/{correction}/close")["deleted_bars"] == BARS - 2
+    for item in listed:
+        path, staves = f"corrections/{item['id']}", [on["staff"] for on in item["staves"]]
+        change(engraver, f"{path}/resolve", staves=staves, note=CLEF * 4000)
+        assert change(proofreader, f"{path}/close")["deleted_bars"] == BARS - 2
     for part in range(1, PARTS + 1):
         change(proofreader, f"parts/{part}/agree")
     assert change(editor, "release")["released"]["by"] == "ada"

@@ -34,10 +34,10 @@ def call(token, method, path, body=None, refused=None):
     return json.loads(text or "null")
 
 
-def read_all(token, path):
+def read_all(token, path, filters=""):
     items, cursor = [], ""
     while cursor is not None:
-        page = call(token, "GET", f"{path}?limit=200&from={cursor}")
+        page = call(token, "GET", f"{path}?limit=200&from={cursor}{filters}")
         items, cursor = items + page["items"], page["next"]
     return items
 

@@ -2,7 +2,8 @@
 // each change is saved. The spec functions never run, and say what's proved to follow from them.
 import ./correction { Correction, Progress, Status }
 import ./history { Change, Event, Stamp }
-import ./score { Score }
+import ./people { Role }
+import ./score { Score, StaffNumber }
 import ./state { State }
 
 // Whether the event says just what happened to this score's bars, which may be nothing.
@@ -96,20 +97,20 @@ pub fn tells_of_sign_off(was: Score?, now: Score, event: Event) -> Bool {
   }
 }
 
+// The staves that were raised or took a step. If none are listed, the correction has just one.
+fn staves_touched(state: State, id: Str, change: Change) -> List<StaffNumber> {
+  if change.listed_staves() is some(staves) { return staves }
+  correction_id = change.correction() else return []
+  correction = state.corrections.get((id, correction_id)) else return []
+  [correction.lowest_staff()]
+}
+
 // Whether the parts that the event doesn't touch kept their agreement, and weren't outdated.
 pub fn spares_other_parts(after: State, id: Str, was: Score, now: Score, event: Event) -> Bool {
   if event.change is :bars_inserted(_) | :bars_deleted(_) { return true }
-  handled = if event.change.correction() is some(correction_id) {
-    after.corrections.get((id, correction_id))
-  } else {
-    none
-  }
-
+  touched = staves_touched(after, id, event.change)
   now.renumbered_in == was.renumbered_in and every at, earlier in was.parts {
-    (handled is some(correction)
-        and correction.staves.any(
-          on => event.change.is_on(on.staff) and earlier.staves.has(on.staff)
-        ))
+    touched.any(staff => earlier.staves.has(staff))
       or (now.parts.get(at) is some(part)
         and part.changed_in == earlier.changed_in
         and (earlier.agreement is none or part.agreement == earlier.agreement))
@@ -195,6 +196,25 @@ pub spec fn losses_are_told(before: State, after: State) -> Bool {
         == (event.change is :bars_deleted(span) and any number: Int {
           span.first <= number <= span.last and was.points_at(anchor, number)
         })
+    }
+  }
+}
+
+// Rule 10: whoever closes a staff is a proofreader, and it has been resolved since the revision
+// that they name, or an earlier one.
+pub spec fn closes_were_checked(before: State, after: State, role: Role?) -> Bool {
+  every key: (Text, Text) {
+    if after.corrections.row(key) is some(later) {
+      every at, now in later.staves {
+        if now.status is :closed {
+          before.corrections.row(key)?.staves.get(at) is some(was)
+            and (was == now
+              or (role == :proofreader
+                and was.status is :resolved
+                and new_event(before, after, key.0)?.seen is some(seen)
+                and was.changed_in <= seen))
+        }
+      }
     }
   }
 }

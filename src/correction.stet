@@ -31,6 +31,19 @@ pub type ProgressByStaff = List<Progress>
 
 pub data Correction { finding: Finding, staves: ProgressByStaff }
 
+// The staves have to be in ascending order.
+pub fn Correction.new(take finding: Finding, staves: [StaffNumber]) -> Correction {
+  claim result.finding == finding
+  claim result.staves.size == staves.size
+  claim every at, staff in staves { result.staves[at].staff == staff }
+  claim every on in result.staves {
+    staves.has(on.staff) and on.status is :open and on.changed_in == finding.raised.revision
+  }
+
+  changed_in = finding.raised.revision
+  Correction { finding, staves: staves.map(staff => Progress { staff, changed_in }) }
+}
+
 pub fn Correction.lowest_staff(self) -> StaffNumber { @staves[0].staff }
 
 // The status of the staff that's furthest behind.
@@ -47,6 +60,10 @@ pub spec fn Correction.is_closed_on(self, staves: [StaffNumber]) -> Bool {
 }
 
 pub fn Correction.unclosed_staves(self) -> BitSet {
+  claim every staff: Int {
+    result.has(staff) == any on in @staves { on.staff == staff and on.status is not :closed }
+  }
+
   var unclosed = BitSet()
   for on in @staves {
     if on.status is not :closed { unclosed.add(on.staff) }
@@ -71,8 +88,19 @@ table status_after(step: Step, status: Status) -> Status? {
   _        | _                    => none
 }
 
+pub spec fn Progress.can_take(self, step: Step) -> Bool {
+  (step, @status) is (:resolve, :open) | (:close, :resolved) | (:reopen, :resolved | :closed)
+}
+
 // When it was raised, or last took a step on one of the named staves. With none named, all count.
 pub fn Correction.changed_in(self, named: StaffList?) -> Revision {
+  claim every seen: Int {
+    (result <= seen)
+      == (@finding.raised.revision <= seen and every on in @staves {
+        if named?.has(on.staff) else true { on.changed_in <= seen }
+      })
+  }
+
   var latest = @finding.raised.revision
   for on in @staves {
     if named?.has(on.staff) else true { latest = max(latest, on.changed_in) }
@@ -84,6 +112,29 @@ pub fn Correction.changed_in(self, named: StaffList?) -> Revision {
 // The staves that are to take a step, in ascending order: those that are named, or else all that
 // can.
 pub fn Correction.staves_for(self, step: Step, named: StaffList?) -> List<StaffNumber> {
+  claim succeeds
+    == if named is some(staves) {
+      (every staff in staves {
+        any on in @staves { on.staff == staff }
+      })
+        and every on in @staves {
+          if staves.has(on.staff) { on.can_take(step) }
+        }
+    } else {
+      any on in @staves { on.can_take(step) }
+    }
+
+  claim if succeeds {
+    not result.is_empty()
+      and (every at in 1..result.size { result[at - 1] < result[at] })
+      and (every staff in result {
+        any on in @staves { on.staff == staff }
+      })
+      and every on in @staves {
+        result.has(on.staff) == (named?.has(on.staff) else on.can_take(step))
+      }
+  }
+
   if named is some(staves)
       and staves.first_where(staff => not @staves.any(on => on.staff == staff)) is some(stray) {
     fail error.bad_request("the correction isn't on staff {stray}", code: "no_such_staff")
@@ -111,6 +162,17 @@ pub fn Correction.staves_for(self, step: Step, named: StaffList?) -> List<StaffN
 
 // The staves have to come from `staves_for`.
 pub fn Correction.take_step(edit self, step: Step, staves: [StaffNumber], revision: Revision) {
+  claim @staves.size == old @staves.size
+  claim every at, was in old @staves {
+    if staves.has(was.staff) {
+      @staves[at].staff == was.staff
+        and @staves[at].changed_in == revision
+        and status_after(step, was.status) == @staves[at].status
+    } else {
+      @staves[at] == was
+    }
+  }
+
   @staves = @staves.map(on => {
     if not staves.has(on.staff) { return on }
     status = status_after(step, on.status) else panic("each of the staves can take the step")

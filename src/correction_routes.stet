@@ -33,6 +33,9 @@ data NewCorrection is Json {
 } where (staff is none) != (staves is none), "must have either staff or staves"
 
 fn NewCorrection.sorted_staves(self) -> List<StaffNumber> {
+  claim every staff: StaffNumber { result.has(staff) == @names(staff) }
+  claim every at in 1..result.size { result[at - 1] < result[at] }
+
   if @staves is some(staves) { return staves.sorted() }
   [@staff else panic("it has either staff or staves")]
 }
@@ -87,6 +90,7 @@ fn raise(edit state: State, tx: Tx, id: Str, correction_id: Str, new: NewCorrect
   var score = state.score_to_change(id)
   score.check_seen(new.revision, score.renumbered_in)
   staves = new.sorted_staves()
+  spec earlier = score
   score.touch_staves(staves)
   span = Span { first: new.first_bar, last: new.last_bar }
   finding = Finding {
@@ -96,9 +100,15 @@ fn raise(edit state: State, tx: Tx, id: Str, correction_id: Str, new: NewCorrect
     original_bars: span,
   }
 
-  correction = Correction {
-    finding,
-    staves: staves.map(staff => Progress { staff, changed_in: score.revision }),
+  correction = Correction(finding, staves)
+  prove every staff in staves {
+    any on in correction.staves { on.staff == staff }
+  }
+
+  prove every on in correction.staves {
+    every part in score.parts {
+      if part.staves.has(on.staff) { part.agreement is none and part.changed_in == score.revision }
+    }
   }
 
   raising = Raising {
@@ -106,6 +116,12 @@ fn raise(edit state: State, tx: Tx, id: Str, correction_id: Str, new: NewCorrect
     staff: correction.lowest_staff(),
     staves: correction.listing(staves),
     bars: span,
+  }
+
+  prove every on in correction.staves { Change.raised(raising).is_on(on.staff) }
+  prove every at, part in score.parts {
+    part.staves == earlier.parts[at].staves
+      and (part.changed_in == score.revision or part.changed_in == earlier.parts[at].changed_in)
   }
 
   state.corrections.insert((id, correction_id), correction)
@@ -135,20 +151,16 @@ table action_for(step: Step) -> access.Action {
   :reopen  => :reopen
 }
 
-spec fn can_take(on: Progress, step: Step) -> Bool {
-  (step, on.status) is (:resolve, :open) | (:close, :resolved) | (:reopen, :resolved | :closed)
-}
-
 spec fn staves_can_step(correction: Correction, step: Step, taken: StepTaken) -> Bool {
   if taken.staves is some(named) {
     (every staff in named {
       any on in correction.staves { on.staff == staff }
     })
       and every on in correction.staves {
-        if named.has(on.staff) { can_take(on, step) and on.changed_in <= taken.revision }
+        if named.has(on.staff) { on.can_take(step) and on.changed_in <= taken.revision }
       }
   } else {
-    (any on in correction.staves { can_take(on, step) })
+    (any on in correction.staves { on.can_take(step) })
       and every on in correction.staves { on.changed_in <= taken.revision }
   }
 }
@@ -159,7 +171,7 @@ spec fn can_step(state: State, id: Str, correction_id: Str, step: Step, taken: S
     and state.corrections.row((id, correction_id)) is some(correction)
     and staves_can_step(correction, step, taken)
     and (every on in correction.staves {
-      if can_take(on, step) and (taken.staves?.has(on.staff) else true) {
+      if on.can_take(step) and (taken.staves?.has(on.staff) else true) {
         on.staff <= score.staves.size
       }
     })
@@ -192,7 +204,7 @@ fn step_correction(
       and told.note == taken.note
       and (old state).corrections.row((id, correction_id)) is some(was)
       and every on in was.staves {
-        event.change.is_on(on.staff) == (taken.staves?.has(on.staff) else can_take(on, step))
+        event.change.is_on(on.staff) == (taken.staves?.has(on.staff) else on.can_take(step))
       }
   }
 
@@ -217,6 +229,11 @@ fn step_correction(
     :reopen => :reopened(handling)
   }
 
+  prove every staff in staves {
+    any on in correction.staves { on.staff == staff }
+  }
+
+  prove every on in correction.staves { change.is_on(on.staff) == staves.has(on.staff) }
   state.corrections.put((id, correction_id), correction)
   state.record(tx, id, score, change, taken.revision)
 }

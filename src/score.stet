@@ -31,6 +31,16 @@ pub fn Part.has_staff(self, staff: Int) -> Bool { @staves.any(own => own == staf
 // For comparing the part with many corrections.
 pub fn Part.staff_set(self) -> BitSet { BitSet.of(@staves.map(staff => Size(staff))) }
 
+// How many of these sets have one of the part's staves.
+pub fn Part.count_overlapping(self, sets: [BitSet]) -> Size {
+  claim (result == 0) == every staff in @staves {
+    not any set in sets { set.has(staff) }
+  }
+
+  own = @staff_set()
+  sets.count(set => set.has_any(own))
+}
+
 fn Part.touch(edit self, revision: Revision) {
   @changed_in = revision
   @agreement = none

@@ -1,4 +1,5 @@
 // The stored data, and the rules that every change to it has to follow.
+import bitset { BitSet }
 import error
 import server/saved_state { Tx }
 import server/store
@@ -102,17 +103,57 @@ pub fn State.unclosed_by_part(self, score_id: Str, parts: [Part]) -> List<Int> {
       }
   }
 
-  with_several = @corrections
-    .all_with_key(it => it.unclosed_with_several, score_id)
-    .map(row => row.read(correction => correction.unclosed_staves()))
-  parts.map(part => {
-    own = part.staff_set()
-    part.staves.sum(staff => @corrections.count_by(it => it.unclosed_on_staff, (score_id, staff)))
-      + with_several.count(unclosed => unclosed.has_any(own))
+  with_several = @unclosed_with_several(score_id)
+  parts.map(part => @unclosed_with_one(score_id, part) + part.count_overlapping(with_several))
+}
+
+// How many of the part's unclosed corrections have just one staff.
+fn State.unclosed_with_one(self, score_id: Str, part: Part) -> Int {
+  claim result >= 0
+  claim (result == 0) == every id: Text {
+    if @corrections.row((score_id, id)) is some(found) and found.staves.size == 1 {
+      found.is_closed_on(part.staves)
+    }
+  }
+
+  part.staves.sum(staff => @corrections.count_by(it => it.unclosed_on_staff, (score_id, staff)))
+}
+
+// For each unclosed correction that has several staves, those that it's unclosed on.
+fn State.unclosed_with_several(self, score_id: Str) -> List<BitSet> {
+  claim every staff: Int {
+    (any unclosed in result { unclosed.has(staff) }) == any id: Text {
+      @corrections.row((score_id, id)) is some(found)
+        and found.staves.size > 1
+        and any on in found.staves { on.staff == staff and on.status is not :closed }
+    }
+  }
+
+  keys = @corrections.all_with_key(it => it.unclosed_with_several, score_id).keys()
+  prove every key in keys {
+    key.0 == score_id
+      and @corrections.row((score_id, key.1)) is some(found)
+      and found.staves.size > 1
+  }
+
+  prove every id: Text {
+    if @corrections.row((score_id, id)) is some(found)
+        and found.staves.size > 1
+        and found.status() is not :closed {
+      keys.has((score_id, id))
+    }
+  }
+
+  keys.map(key => {
+    @corrections.read(key, found => found.unclosed_staves()) else panic("it's in the index")
   })
 }
 
 pub fn State.has_unclosed_in(self, score_id: Str, part: Part) -> Bool {
+  claim result != every id: Text {
+    if @corrections.row((score_id, id)) is some(found) { found.is_closed_on(part.staves) }
+  }
+
   @unclosed_by_part(score_id, [part])[0] > 0
 }
 
@@ -504,6 +545,7 @@ pub State is saved_state.Stored {
     proved require kept_all_up_to_date
 
     if not tx.skips_proof {
+      proved require audit.closes_were_checked(before, after, role)
       proved require if before.has_sound_anchors() { after.has_sound_anchors() }
       proved require if before.is_honestly_signed_off() { after.is_honestly_signed_off() }
       proved require if before.has_sound_anchors() {

@@ -49,6 +49,20 @@ colleague who hadn't joined by then, since the thief could have made a new code 
     post $pia $score/parts/1/agree '{"revision":5}'
     post $ada $score/release '{"revision":6}'
 
+### One correction on several staves
+A wrong tempo mark is raised once, and then fixed and checked staff by staff.
+
+    duet=/scores/$(post $ada /scores '{"title":"Duet","bars":32,"staves":["Flute","Oboe"],
+      "parts":[{"name":"Flute","staves":[1]},{"name":"Oboe","staves":[2]}]}' | field id)
+    tempo=$duet/corrections/$(post $pia $duet/corrections '{"revision":1,"staves":[1,2],
+      "first_bar":1,"last_bar":1,"text":"Allegro should be Andante"}' | field id)
+    post $eno $tempo/resolve '{"revision":2,"staves":[1]}'
+    post $pia $tempo/close '{"revision":3}'           # Only the flute's staff can be closed.
+    post $pia $duet/parts/1/agree '{"revision":4}'    # The flute doesn't wait for the oboe.
+
+The correction is still `open`, with
+`"staves":[{"staff":1,"status":"closed"},{"staff":2,"status":"open"}]`.
+
 ## The API
 Send the token from `/login` as `Authorization: Bearer TOKEN`. Everyone who is signed in can read
 everything. Bars, staves and parts are numbered from 1.
@@ -56,8 +70,8 @@ everything. Bars, staves and parts are numbered from 1.
 | Request | Who | Body |
 |-|-|-|
 | `POST /scores` | editor | `title`, `bars`, `staves` (names), `parts` (each a `name` and staff numbers in `staves`) |
-| `POST /scores/:id/corrections` | proofreader | `revision`, `staff`, `first_bar`, `last_bar`, `text` |
-| `POST /scores/:id/corrections/:id/resolve` | engraver | `revision`, and perhaps a `note` |
+| `POST /scores/:id/corrections` | proofreader | `revision`, either `staff` or `staves`, `first_bar`, `last_bar`, `text` |
+| `POST /scores/:id/corrections/:id/resolve` | engraver | `revision`, and perhaps `staves` and a `note` |
 | `POST /scores/:id/corrections/:id/close`, `…/reopen` | proofreader | the same |
 | `POST /scores/:id/bars/insert`, `…/delete` | engraver | `revision`, `at` (the first new or deleted bar), `count` |
 | `POST /scores/:id/parts/:number/agree` | proofreader | `revision` |
@@ -73,58 +87,78 @@ everything. Bars, staves and parts are numbered from 1.
 | `POST /login` | anyone | `name`, `password` |
 | `GET /healthz` | anyone | |
 
+- **Staves.** In a request, `staves` lists one or more different staves, in any order. A correction's
+  staves never change, and its `staves` shows the status of each. Its `staff` is the lowest. Its own
+  `status` is `open` if any staff is open, else `resolved` if any is resolved, else `closed`.
+- **Steps.** If a resolve, close or reopen names `staves`, all of them take the step, or none does.
+  One that isn't the correction's gets 400 `no_such_staff`, and one that can't take the step gets
+  409 `wrong_status`. If it names none, every staff that can take the step does, and it gets 409
+  `wrong_status` if none can.
 - **Revisions.** Each change makes a new revision of its score. In a request, `revision` is the one
   that you were reading. You get 409 `stale` if what you're acting on has changed since: the bar
-  numbers, the correction or the part. A correction changes when it takes a step or loses a bar,
-  but not when it only moves. Other people's work elsewhere doesn't get in your way. But a release
-  is about the whole score, so it has to name the latest revision, even if that's just an agreement.
+  numbers, the correction or the part. A correction changes when it's raised, takes a step or loses
+  a bar, but not when it only moves. If you name `staves`, steps on its other staves don't count.
+  Other people's work elsewhere doesn't get in your way. But a release is about the whole score, so
+  it has to name the latest revision, even if that's just an agreement.
 - **Where a correction is.** Its `bars` is a list of ranges in today's numbers. If two bars are
   inserted at 5, a correction at 4–6 is at 4 and 7–8.
 - **Deleted bars.** A correction keeps the bars that it has left, and `deleted_bars` counts the
   rest. With none left, it still has to be resolved and closed. `original_bars` says where it began.
-- **Agreement.** A part can be agreed once its corrections are closed. Raising or reopening a
-  correction cancels agreement on the parts that have its staff, and editing bars cancels it on all.
+- **Agreement.** A part can be agreed once every correction is closed on the part's own staves. Its
+  `unclosed_corrections` counts each of the others once. Raising or reopening cancels agreement on
+  the parts that have a staff which was raised or reopened, and editing bars cancels it on all.
+- **Filters.** A correction is listed if a single staff of it passes all the filters given, where
+  `?status=` goes by that staff's status. So `?part=3&status=resolved` is what to check in part 3.
 - **History** has an event for each revision, oldest first: who did what and when, in the bar
-  numbers of the time, and which agreements that canceled.
+  numbers of the time, and which agreements that canceled. For a correction on several staves, the
+  event's `change` has the `staves` that were raised or took the step.
 - **Lists** of scores, corrections and events have `items` and `next`. Pass `next` as `?from=` until
   it's null. `?limit=` is up to 200.
 - **Errors** look like `{"error":"stale","message":"…"}`. To retry a change safely, send it with an
   `Idempotency-Key` header.
 - **Sizes.** A score has up to 10,000 bars, 200 staves and 200 parts. A title or a staff's or part's
-  name has up to 200 characters, and a correction or a note 4,000.
+  name has up to 200 characters, and a correction or a note 4,000. A correction may be on all 200
+  staves.
 
 ## What's proved
 For every route, and checked again before each change is saved (`State.rules`):
 - An engraver never closes a correction. Only the role in the table above can create, raise,
   resolve, close, reopen, edit bars, agree or release, and nobody's role changes.
-- A correction is never removed, reworded or pinned somewhere else. Bars are only inserted and
-  deleted: they're never reordered, and a deleted one never comes back.
-- A part is agreed only with its corrections closed. A score is released only with every part agreed
-  and every correction closed, and then never changes.
+- A correction is never removed, reworded or pinned to other bars or staves. Bars are only inserted
+  and deleted: they're never reordered, and a deleted one never comes back.
+- A part is agreed only with every correction closed on its staves. A score is released only with
+  every part agreed and every correction closed on every staff, and then never changes.
+- A correction is closed on a staff only by a proofreader, and only if it has been resolved on that
+  staff ever since the revision that they name.
+- A step changes just the staves that its event is for, and neither cancels nor outdates a part that
+  has none of them.
 - A change to bars or to a correction cancels agreement on every part that it touches, and nothing
   else cancels an agreement.
-- Nothing is raised, stepped, inserted, deleted or agreed on a revision that's outdated for it. A
-  score is released only on its latest revision.
+- Nothing is raised, stepped, inserted, deleted or agreed on a revision that's outdated for it. For
+  a step, that goes by the staves that take it. A score is released only on its latest revision.
 - Each change to a score adds one event, with its author and time, that says what happened and which
   agreements that canceled. No event is edited or removed. The name on a correction, an agreement or
   a release is its caller's.
-- Every staff is in a part, and a correction is raised on one of its score's staves. A score's
-  title, staves and parts never change.
+- Every staff is in a part, and a correction is only raised on its score's staves. A score's title,
+  staves and parts never change.
 
 For every route, but not checked as the server runs, so only of data that has followed these rules
 from the start:
 - Through any change, a correction points at just those of its bars that remain.
-- No agreed part or released score ever has an unclosed correction.
+- No correction is ever unclosed on a staff of an agreed part or a released score.
 - When a request is carried out, the history has no event after the revision that it names which
-  changed what it acts on. A deletion changes just the corrections that lose a bar to it. For a
-  release, there's no later event at all.
+  changed what it acts on. A deletion changes just the corrections that lose a bar to it, and a step
+  acts on just the staves that take it. For a release, there's no later event at all.
 
 For the function behind each of creating, raising, stepping, editing bars, agreeing and releasing:
-- It succeeds if the request is valid and up to date, and refuses it otherwise.
-- It records what was asked for: the score, revision, bars, staff, text, step, note and part.
+- It succeeds if the request is valid and up to date, and refuses it otherwise. That includes a step
+  that names no staves being outdated by a step on any of the correction's.
+- It records what was asked for: the score, revision, bars, staves, text, step, note and part. A
+  step is for the staves that it names, or else for all that can take it.
 
-And a correction that's shown by itself has its status, its score's latest revision, and the numbers
-that its bars have in that revision. For one in a list, that's only tested.
+And a correction that's shown by itself has its status, each of its staves with their status, its
+score's latest revision, and the numbers that its bars have in that revision. For one in a list,
+that's only tested.
 
 The function that dismisses earlier admins, if it succeeds, has had the library disable every admin
 but the successor that it's given, and nobody else. That a start calls it for the new admin, in the
@@ -136,11 +170,12 @@ cover an admin, and that nothing calls the library to enable an account or chang
 - They don't rule out a panic or a timeout. A change that meets one is saved whole or not at all.
 - The rules see the revision that an event records, and not the request. That it's the one that was
   sent is proved of today's functions, so a new route needs that claim too.
-- They end at what's saved. Apart from those three fields of a correction, they don't cover a reply.
+- They end at what's saved. Apart from those four fields of a correction, they don't cover a reply.
 
 ## What's only tested
 That each URL reaches the right function with the request's values, and lets in its own role; which
-status and code a refusal has; what replies, lists and pages of history show; the rest of accounts,
+status and code a refusal has; what replies, lists and pages of history show, including the filters
+and that a part counts a correction once; that older data opens as it was; the rest of accounts,
 including that a replaced admin stays out and that a start always leaves a working one; and behavior
 under races, crashes and disk faults.
 
@@ -149,4 +184,5 @@ often from outdated revisions, and it checks each exact refusal, both scores aft
 and every history after a restart. src/state.tests breaks each of the checked rules on purpose, and
 test/largest.py runs the largest score through the built program. slow/worn.py, which is run by
 hand, checks that requests stay quick after 130,000 edits to a score's bars. test/upgrade.py starts
-the built program on data from an earlier build, with two admins and a released score.
+the built program on data from an earlier build, with two admins and a released score, and
+test/upgrade_staves.py on data from when a correction had just one staff.

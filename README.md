@@ -87,9 +87,10 @@ everything. Bars, staves and parts are numbered from 1.
 | `POST /login` | anyone | `name`, `password` |
 | `GET /healthz` | anyone | |
 
-- **Staves.** In a request, `staves` lists one or more different staves, in any order. A correction's
-  staves never change, and its `staves` shows the status of each. Its `staff` is the lowest. Its own
-  `status` is `open` if any staff is open, else `resolved` if any is resolved, else `closed`.
+- **Staves.** In a request, `staves` lists one or more different staves, in any order. A
+  correction's staves never change, and its `staves` shows the status of each. Its `staff` is the
+  lowest. Its own `status` is `open` if any staff is open, else `resolved` if any is resolved, else
+  `closed`.
 - **Steps.** If a resolve, close or reopen names `staves`, all of them take the step, or none does.
   One that isn't the correction's gets 400 `no_such_staff`, and one that can't take the step gets
   409 `wrong_status`. If it names none, every staff that can take the step does, and it gets 409

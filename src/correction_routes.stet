@@ -101,6 +101,8 @@ fn raise(edit state: State, tx: Tx, id: Str, correction_id: Str, new: NewCorrect
   }
 
   correction = Correction(finding, staves)
+
+  // For the rules' proofs: the correction, the event and the touched parts have the same staves.
   prove every staff in staves {
     any on in correction.staves { on.staff == staff }
   }
@@ -229,6 +231,7 @@ fn step_correction(
     :reopen => :reopened(handling)
   }
 
+  // For the rules' proofs: the event is on just the staves that took the step.
   prove every staff in staves {
     any on in correction.staves { on.staff == staff }
   }

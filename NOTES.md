@@ -13,14 +13,18 @@ None.
    just the staves that it's for, or nothing, and disturbs no part that has none of them.
 5. Nobody pins a correction or edits bars by numbers that changed after they looked. Nobody
    resolves, closes or reopens a correction on a staff where it changed after they looked, or agrees
-   a part that did. A score is never released by someone who hadn't seen its latest revision.
-6. Only proofreaders raise, close, reopen and agree. Only engravers resolve and change bars. Only
-   editors create and release.
+   a part that did. Nobody extends a correction that was raised or lost a bar after they looked. A
+   score is never released by someone who hadn't seen its latest revision.
+6. Only proofreaders raise, extend, close, reopen and agree. Only engravers resolve and change bars.
+   Only editors create and release.
 7. Every change to a score is in its history for good, truthfully and under its author's name. A
    released score never changes.
 8. Once an admin is replaced, they can never do anything again.
 9. No start of the server leaves it without a working admin, if it had one.
 10. A correction is closed on a staff only by a proofreader who had seen it resolved on that staff.
+11. A correction never loses a staff, and gains one only when a proofreader extends it.
+12. Extending a correction changes neither its text, nor its bars, nor the status of a staff that it
+    had.
 
 ## Other rules
 - Every staff has to be in a part, and parts may share a staff. A score's title, staves and parts
@@ -32,6 +36,10 @@ None.
 - A `staff` or `staves` that's null counts as left out.
 - Both `staff` and `staves`, neither, an empty list, a repeat or a number outside 1 to 200 makes a
   request malformed. It gets a plain 400, and not `no_such_staff`, before its role is looked at.
+- An extension touches the parts that have an added staff, even if the correction was already on
+  another of their staves. It cancels their agreement and outdates them, and leaves the rest alone.
+- An extension outdates a step that names an added staff, and any step that names no staves, even a
+  close that the added staves couldn't take. It doesn't outdate a step that names only older staves.
 - Bars that are inserted where others were deleted are new music, and inherit no corrections.
 - Losing a bar outdates a correction, and an insertion doesn't, even if the inserted bar is later
   deleted. The part still needs a fresh agreement.
@@ -39,7 +47,8 @@ None.
 - A release is final, so a second edition is a new score.
 - A well-formed request with several faults is refused for the first of these: the wrong role, a
   released score, no such correction or part, the revision that it names, and then what it asks for.
-  So a step that's `stale` gets that even if it also names a staff that isn't the correction's.
+  So a step that's `stale` gets that even if it also names a staff that isn't the correction's, and so
+  does an extension that names a staff which it can't add.
 - A deletion that was saved before events kept their deleted bars outdates every correction in its
   score, for a request that names an earlier revision.
 - Each account has one role, which never changes. The admin is trusted to give each person one

@@ -34,13 +34,13 @@ pub fn tells_of_correction(
   correction_id = event.change.correction() else return true
   was = before.corrections.get((id, correction_id))
   now = after.corrections.get((id, correction_id)) else return false
-  staves_are_told = lists_own_staves(event.change, now) and every at, on in now.staves {
+  staves_are_told = lists_own_staves(event.change, now) and now.staves.all(on => {
     if event.change.is_on(on.staff) {
-      tells_of_staff(was?.staves.get(at)?.status, on, revision, event.change)
+      tells_of_staff(was?.progress_on(on.staff)?.status, on, revision, event.change)
     } else {
-      was?.staves.get(at) == on
+      was?.progress_on(on.staff) == on
     }
-  }
+  })
 
   :raised(raising) = event.change else return staves_are_told
   finding = now.finding
@@ -205,9 +205,9 @@ pub spec fn losses_are_told(before: State, after: State) -> Bool {
 pub spec fn closes_were_checked(before: State, after: State, role: Role?) -> Bool {
   every key: (Text, Text) {
     if after.corrections.row(key) is some(later) {
-      every at, now in later.staves {
+      every now in later.staves {
         if now.status is :closed {
-          before.corrections.row(key)?.staves.get(at) is some(was)
+          before.corrections.row(key)?.progress_on(now.staff) is some(was)
             and (was == now
               or (role == :proofreader
                 and was.status is :resolved

@@ -46,6 +46,16 @@ pub fn Correction.new(take finding: Finding, staves: [StaffNumber]) -> Correctio
 
 pub fn Correction.lowest_staff(self) -> StaffNumber { @staves[0].staff }
 
+// None means that the correction isn't on that staff.
+pub fn Correction.progress_on(self, staff: StaffNumber) -> Progress? {
+  claim if result is some(found) { found.staff == staff and @staves.has(found) }
+  claim every on in @staves {
+    if on.staff == staff { result == on }
+  }
+
+  @staves.first_where(on => on.staff == staff)
+}
+
 // The status of the staff that's furthest behind.
 pub fn Correction.status(self) -> Status {
   claim (result is :open) == any on in @staves { on.status is :open }

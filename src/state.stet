@@ -317,9 +317,9 @@ pub State is saved_state.Stored {
     engravers_never_close = role != :engraver
       or corrections.all_changes(before.corrections, (_, was, later) => {
         now = later else return true
-        every at, on in now.staves {
-          on.status is not :closed or was?.staves.get(at)?.status is some(:closed)
-        }
+        now.staves.all(on => {
+          on.status is not :closed or was?.progress_on(on.staff)?.status is some(:closed)
+        })
       })
 
     kept_engravers_never_close =
@@ -328,14 +328,14 @@ pub State is saved_state.Stored {
 
     steps_follow_roles = corrections.all_changes(before.corrections, (_, was, later) => {
       now = later else return false
-      every at, on in now.staves {
-        match (was?.staves.get(at)?.status, on.status) {
+      now.staves.all(on => {
+        match (was?.progress_on(on.staff)?.status, on.status) {
           (none | some(:resolved) | some(:closed), :open) => role == :proofreader
           (some(:open), :resolved) => role == :engraver
           (some(:resolved), :closed) => role == :proofreader
           (old_status, new_status) => old_status == new_status
         }
-      }
+      })
     })
 
     kept_steps_follow_roles =
@@ -419,12 +419,10 @@ pub State is saved_state.Stored {
       scores.get(id) is some(score) and score.parts.all(part => is_touched(score, part))
     })
       and corrections.all_changes(before.corrections, ((id, _), was, now) => {
-        scores.get(id) is some(score)
-          and now is some(correction)
-          and every at, on in correction.staves {
-            was?.staves.get(at) == on
-              or score.parts.all(part => is_touched(score, part) or not part.staves.has(on.staff))
-          }
+        scores.get(id) is some(score) and now is some(correction) and correction.staves.all(on => {
+          was?.progress_on(on.staff) == on
+            or score.parts.all(part => is_touched(score, part) or not part.staves.has(on.staff))
+        })
       })
 
     kept_changes_cancel =

@@ -8,6 +8,7 @@ import ./state { State }
 pub table Action | role: Role {
   create_score   | :editor
   raise          | :proofreader
+  extend         | :proofreader
   resolve        | :engraver
   close          | :proofreader
   reopen         | :proofreader

@@ -22,8 +22,8 @@ pub fn tells_of_bars(before: State, after: State, id: Str, event: Event) -> Bool
   }
 }
 
-// Whether the correction that the event names, if any, was raised or took its step as it says,
-// on just the staves that it says.
+// Whether the correction that the event names, if any, was raised, was extended or took its step as
+// it says, on just the staves that it says.
 pub fn tells_of_correction(
   before: State,
   after: State,
@@ -42,7 +42,7 @@ pub fn tells_of_correction(
     }
   })
 
-  :raised(raising) = event.change else return staves_are_told
+  :raised(raising) = event.change else return staves_are_told and was is not none
   finding = now.finding
   staves_are_told
     and was is none
@@ -64,7 +64,7 @@ fn lists_own_staves(change: Change, correction: Correction) -> Bool {
 
 fn tells_of_staff(was: Status?, now: Progress, revision: Int, change: Change) -> Bool {
   now.changed_in == revision and match change {
-    :raised(_) => was is none and now.status is :open
+    :raised(_) | :extended(_) => was is none and now.status is :open
     :resolved(_) => was is some(:open) and now.status is :resolved
     :closed(_) => was is some(:resolved) and now.status is :closed
     :reopened(_) => was is some(:resolved | :closed) and now.status is :open
@@ -97,7 +97,7 @@ pub fn tells_of_sign_off(was: Score?, now: Score, event: Event) -> Bool {
   }
 }
 
-// The staves that were raised or took a step. If none are listed, the correction has just one.
+// The staves that were raised, added or stepped. If none are listed, the correction has just one.
 fn staves_touched(state: State, id: Str, change: Change) -> List<StaffNumber> {
   if change.listed_staves() is some(staves) { return staves }
   correction_id = change.correction() else return []
@@ -133,6 +133,11 @@ pub fn is_up_to_date(before: State, id: Str, event: Event) -> Bool {
   score = before.scores.get(id) else return false
   seen = event.seen else return false
   seen <= score.revision and match event.change {
+    :extended(extension) => {
+      before.corrections.get((id, extension.correction)) is some(correction)
+        and correction.finding.raised.revision <= seen
+        and before.cut_after(id, correction.finding.anchor, seen) is none
+    }
     :resolved(handling) | :closed(handling) | :reopened(handling) => {
       before.corrections.get((id, handling.correction)) is some(correction)
         and correction.staves.all(on => on.changed_in <= seen or not event.change.is_on(on.staff))
@@ -224,6 +229,11 @@ spec fn gets_in_the_way(state: State, id: Str, earlier: Event, later: Change) ->
   moved_bars = earlier.change is :bars_inserted(_) | :bars_deleted(_)
   match later {
     :raised(_) | :bars_inserted(_) | :bars_deleted(_) => moved_bars
+    :extended(extension) => {
+      state.corrections.row((id, extension.correction)) is some(correction)
+        and (earlier.cuts(correction.finding.anchor)
+          or (earlier.change is :raised(raising) and raising.correction == extension.correction))
+    }
     :resolved(handling) | :closed(handling) | :reopened(handling) => {
       state.corrections.row((id, handling.correction)) is some(correction)
         and (earlier.cuts(correction.finding.anchor)
@@ -256,7 +266,8 @@ pub spec fn nobody_missed_a_change(before: State, after: State) -> Bool {
   }
 }
 
-// What that rests on: bars, parts and a correction's staves each know their latest event.
+// What that rests on: bars, parts and a correction's staves each know their latest event, and a
+// correction knows when it was raised.
 pub spec fn remembers_its_history(state: State) -> Bool {
   every key: (Text, Int) {
     if state.history.row(key) is some(event) {
@@ -267,6 +278,7 @@ pub spec fn remembers_its_history(state: State) -> Bool {
         })
         and if event.change.correction() is some(correction_id) {
           state.corrections.row((key.0, correction_id)) is some(correction)
+            and (event.change is not :raised(_) or key.1 <= correction.finding.raised.revision)
             and every on in correction.staves {
               if event.change.is_on(on.staff) {
                 key.1 <= on.changed_in and every part in score.parts {

@@ -87,6 +87,16 @@ pub fn Correction.listing(self, staves: [StaffNumber]) -> List<StaffNumber>? {
   if @staves.size > 1 { some(copy staves) } else { none }
 }
 
+// Adds these staves, open, or fails if it already has one of them. They have to be different.
+pub fn Correction.extend(edit self, staves: [StaffNumber], revision: Revision) {
+  if staves.first_where(staff => @progress_on(staff) is not none) is some(own) {
+    fail error.conflict("the correction is already on staff {own}", code: "already_on_staff")
+  }
+
+  added = staves.map(staff => Progress { staff, changed_in: revision })
+  @staves = (@staves + added).sorted_by(on => on.staff)
+}
+
 pub type Step = resolve | close | reopen
 pub Step is Json
 

@@ -1,4 +1,4 @@
-// Raising corrections, taking them through their steps, and looking them up.
+// Raising and extending corrections, taking them through their steps, and looking them up.
 import bitset { BitSet }
 import error
 import json { Json }
@@ -9,7 +9,7 @@ import ./access
 import ./audit
 import ./bars { BarNumber }
 import ./correction { Correction, Finding, Progress, Remark, Status, Step }
-import ./history { Change, Handling, Raising, Revision, Stamp }
+import ./history { Change, Extension, Handling, Raising, Revision, Stamp }
 import ./score { PartNumber, StaffList, StaffNumber }
 import ./spans { Span }
 import ./state { database, State }
@@ -20,6 +20,7 @@ pub fn add_routes(edit router: http.Router<Text>) {
   router.write("POST /scores/:id/corrections", create)
   router.read("GET /scores/:id/corrections/:correction_id", show)
   router.read("GET /scores/:id/corrections/:correction_id/history", show_history)
+  router.write("POST /scores/:id/corrections/:correction_id/extend", extend)
   router.write("POST /scores/:id/corrections/:correction_id/:step", take_step)
 }
 
@@ -130,6 +131,40 @@ fn raise(edit state: State, tx: Tx, id: Str, correction_id: Str, new: NewCorrect
   state.record(tx, id, score, :raised(raising), new.revision)
 }
 
+data MoreStaves is Json { revision: Revision, staves: StaffList, note: Remark? = none }
+
+fn extend(
+  caller: SignedIn<Text>,
+  request: Request,
+  id: Str,
+  correction_id: Str,
+  more: MoreStaves,
+) -> Response {
+  database.write(request, caller, (state, tx) => {
+    access.permit(state, tx, :extend)
+    extend_correction(edit state, tx, id, correction_id, more)
+    http.json_of(200, views.find_correction(state, id, correction_id))
+  })
+}
+
+fn extend_correction(edit state: State, tx: Tx, id: Str, correction_id: Str, more: MoreStaves) {
+  var score = state.score_to_change(id), correction = state.correction(id, correction_id)
+  score.check_seen(more.revision, correction.finding.raised.revision)
+  check_no_bars_lost(state, id, correction, more.revision)
+  staves = more.staves.sorted()
+  score.touch_staves(staves)
+  correction.extend(staves, score.revision)
+  extension = Extension { correction: correction_id, staves, note: more.note }
+  state.corrections.put((id, correction_id), correction)
+  state.record(tx, id, score, :extended(extension), more.revision)
+}
+
+fn check_no_bars_lost(state: State, id: Str, correction: Correction, seen: Revision) {
+  if state.cut_after(id, correction.finding.anchor, seen) is some(revision) {
+    fail error.conflict("it lost bars in revision {revision}, so look again", code: "stale")
+  }
+}
+
 data StepTaken is Json { revision: Revision, staves: StaffList? = none, note: Remark? = none }
 
 fn take_step(
@@ -212,10 +247,7 @@ fn step_correction(
 
   var score = state.score_to_change(id), correction = state.correction(id, correction_id)
   score.check_seen(taken.revision, correction.changed_in(taken.staves))
-  if state.cut_after(id, correction.finding.anchor, taken.revision) is some(revision) {
-    fail error.conflict("it lost bars in revision {revision}, so look again", code: "stale")
-  }
-
+  check_no_bars_lost(state, id, correction, taken.revision)
   staves = correction.staves_for(step, taken.staves)
   score.touch_staves(staves)
   correction.take_step(step, staves, score.revision)

@@ -12,9 +12,12 @@ pub data Stamp { revision: Revision, by: Text, at: Moment }
 pub data Creation { bars: Int }
 
 // In these two, `staves` is those that were raised or took the step, in ascending order. It's none
-// if the correction has just one staff. A raising's `staff` is the lowest.
+// if the correction had just one staff at the time. A raising's `staff` is the lowest.
 pub data Raising { correction: Text, staff: Int, staves: List<StaffNumber>? = none, bars: Span }
 pub data Handling { correction: Text, staves: List<StaffNumber>? = none, note: Text? }
+
+// Its `staves` is those that were added, in ascending order.
+pub data Extension { correction: Text, staves: List<StaffNumber>, note: Text? }
 
 pub data Agreement { part: Int }
 
@@ -29,6 +32,7 @@ pub type Change =
   | bars_deleted(Span)
   | agreed(Agreement)
   | released
+  | extended(Extension)
 
 pub Change is Json { tag = :member("type") }
 
@@ -36,6 +40,7 @@ pub Change is Json { tag = :member("type") }
 pub fn Change.correction(self) -> Text? {
   match self {
     :raised(raising) => raising.correction
+    :extended(extension) => extension.correction
     :resolved(handling) | :closed(handling) | :reopened(handling) => handling.correction
     :created(_) | :bars_inserted(_) | :bars_deleted(_) | :agreed(_) | :released => none
   }
@@ -44,15 +49,18 @@ pub fn Change.correction(self) -> Text? {
 pub fn Change.listed_staves(self) -> List<StaffNumber>? {
   match self {
     :raised(raising) => raising.staves
+    :extended(extension) => extension.staves
     :resolved(handling) | :closed(handling) | :reopened(handling) => handling.staves
     :created(_) | :bars_inserted(_) | :bars_deleted(_) | :agreed(_) | :released => none
   }
 }
 
-// Whether this staff of its correction was raised, or took its step.
+// Whether this staff was raised, was added or took its step. An event with no list doesn't say
+// which staff it was for, so it's taken to be on any that were added later too.
 pub fn Change.is_on(self, staff: StaffNumber) -> Bool {
   match self {
     :raised(raising) => raising.staves?.has(staff) else true
+    :extended(extension) => extension.staves.has(staff)
     :resolved(handling) | :closed(handling) | :reopened(handling) =>
       handling.staves?.has(staff) else true
     :created(_) | :bars_inserted(_) | :bars_deleted(_) | :agreed(_) | :released => false

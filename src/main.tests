@@ -21,6 +21,7 @@ fn set_up_team(name: Str) -> Customer {
     id = editor.post("/scores", trio.replace("Trio", "Trio for {name}")).text_at("id")
     o = Office { editor, proofreader, engraver, score: "/scores/{id}" }
     path = o.raise(2, 4, 6)
+    _ = o.extend(path, [1])
     for kind in ["insert", "delete"] { _ = o.edit_bars(kind, 5, 1) }
     for step in ["resolve", "reopen", "resolve", "close"] { _ = o.step(path, step) }
     for part in 1..=3 { _ = o.agree(part) }

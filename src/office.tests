@@ -113,7 +113,7 @@ pub fn Office.step(self, correction: Str, step: Str) -> Reply {
   client.post("{correction}/{step}", seen(@revision()))
 }
 
-// The body of a step that names its staves.
+// The body of an extension, or of a step that names its staves.
 pub fn seen_on(staves: List<Int>, revision: Int) -> Text {
   json.object().put("revision", revision).put("staves", staves).finish()
 }
@@ -121,6 +121,10 @@ pub fn seen_on(staves: List<Int>, revision: Int) -> Text {
 pub fn Office.step_on(self, correction: Str, step: Str, staves: List<Int>) -> Reply {
   client = if step == "resolve" { @engraver } else { @proofreader }
   client.post("{correction}/{step}", seen_on(staves, @revision()))
+}
+
+pub fn Office.extend(self, correction: Str, staves: List<Int>) -> Reply {
+  @proofreader.post("{correction}/extend", seen_on(staves, @revision()))
 }
 
 // The status of each of a correction's staves, as in "closed open".

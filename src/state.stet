@@ -293,25 +293,35 @@ pub State is saved_state.Stored {
     findings_stay = corrections.all_changes(before.corrections, (_, earlier, later) => {
       was = earlier else return true
       now = later else return false
-      now.finding == was.finding
-        and now.staves.size == was.staves.size
-        and every at, on in was.staves { now.staves[at].staff == on.staff }
+      now.finding == was.finding and was.staves.all(on => now.progress_on(on.staff) is not none)
     })
 
     kept_findings_stay =
       tx.keeps_rule("a correction is never removed, moved or reworded", findings_stay)
     proved require kept_findings_stay
 
+    only_extensions_add = corrections.all_changes(before.corrections, ((id, _), earlier, later) => {
+      was = earlier else return true
+      now = later else return true
+      now.staves.all(on => was.progress_on(on.staff) is not none)
+        or (role == :proofreader and after.latest_event(id)?.change is some(:extended(_)))
+    })
+
+    kept_only_extensions_add = tx.keeps_rule(
+      "a correction gains a staff only when a proofreader extends it",
+      only_extensions_add,
+    )
+    proved require kept_only_extensions_add
+
     // Otherwise no part would show it, and it could never be closed.
     staff_exists = corrections.all_changes(before.corrections, ((id, _), was, now) => {
-      was is not none
-        or (now is some(correction)
-          and scores.get(id) is some(score)
-          and correction.staves.all(on => on.staff <= score.staves.size))
+      now is some(correction) and scores.get(id) is some(score) and correction.staves.all(on => {
+        on.staff <= score.staves.size or was?.progress_on(on.staff) is not none
+      })
     })
 
     kept_staff_exists =
-      tx.keeps_rule("a correction is only raised on its score's staves", staff_exists)
+      tx.keeps_rule("a correction is only put on its score's staves", staff_exists)
     proved require kept_staff_exists
 
     engravers_never_close = role != :engraver

@@ -3,7 +3,7 @@
 
 import tasks
 import ./correction { Finding, Progress, Status }
-import ./history { Agreement, Handling, Raising, Stamp }
+import ./history { Agreement, Extension, Handling, Raising, Stamp }
 import ./score { Part, StaffNumber }
 import ./spans { Span }
 
@@ -92,6 +92,10 @@ fn slip(status: Status, bar: Int = 1, changed_in: Int = 2, staff: Int = 1) -> Co
 const raising = Raising { correction: "c", staff: 1, bars: Span { first: 1, last: 1 } }
 const handling = Handling { correction: "c", note: none }
 
+fn extension_to(staves: List<StaffNumber>) -> Change {
+  :extended(Extension { correction: "c", staves, note: none })
+}
+
 fn true_account(was: Correction?, now: Correction?) -> Change {
   match (was, now?.status()) {
     (none, _) => :raised(raising)
@@ -135,15 +139,19 @@ test "a correction is never removed, moved or reworded" {
   expect rule_against("pia", slip(:open), none) == rule
   expect rule_against("pia", slip(:open), slip(:open, bar: 2)) == rule
   expect rule_against("pia", slip(:open), slip(:open, staff: 2)) == rule
-  expect rule_against("pia", slip(:open), on_both((:open, 2), (:open, 2))) == rule
   expect rule_against("pia", on_both((:open, 1), (:open, 1)), slip(:open)) == rule
 }
 
-test "a correction is only raised on its score's staves" {
+test "a correction is only put on its score's staves" {
+  rule = "a correction is only put on its score's staves"
   expect broken_rule(with_duet(), "pia", state => {
     state.corrections.insert(("s", "c"), slip(:open, staff: 3))
     revise(edit state, "pia", _ => {}, :raised(Raising { ..raising, staff: 3 }))
-  }) == "a correction is only raised on its score's staves"
+  }) == rule
+
+  var astray = slip(:open, changed_in: 1)
+  astray.extend([3], 2)
+  expect rule_against("pia", slip(:open), astray, extension_to([3])) == rule
 }
 
 test "each step of a correction is taken by its own role" {
@@ -429,6 +437,44 @@ test "a step changes just the staves that its event lists, and touches just thei
   }
 }
 
+// An extension in revision 2 has to be of a correction that was raised before that.
+fn backdated(take correction: Correction) -> Correction {
+  correction.finding.raised.revision = 1
+  correction
+}
+
+test "a correction gains a staff only when a proofreader extends it" {
+  rule = "a correction gains a staff only when a proofreader extends it"
+  was = backdated(slip(:open))
+  now = backdated(on_both((:open, 1), (:open, 2)))
+  expect rule_against("pia", was, now, extension_to([2]), [2]) == ""
+  expect rule_against(each("eno", "edda"), was, now, extension_to([2]), [2]) == rule
+  expect rule_against("pia", slip(:open), on_both((:open, 2), (:open, 2))) == rule
+  expect rule_against("pia", slip(:open), slip(:open, staff: 2), extension_to([2]), [2])
+    == "a correction is never removed, moved or reworded"
+}
+
+test "an extension opens just the staves that its event lists, and touches just their parts" {
+  rule = "a correction changes just as the history says"
+  was = backdated(slip(:closed, staff: 2))
+  now = backdated(on_both((:open, 2), (:closed, 1)))
+  told = extension_to([1])
+  expect rule_against("pia", was, now, told) == ""
+  expect rule_against("pia", was, now, told, touched: [])
+    == "a change cancels the agreement on every part that it touches"
+  expect rule_against("pia", was, now, told, touched: [1, 2])
+    == "a change leaves the parts that it doesn't touch alone"
+  expect rule_against("pia", was, backdated(on_both((:closed, 2), (:closed, 1))), told)
+    == "each step of a correction is taken by its own role"
+
+  listed: List<StaffNumber> = each([], [1], [2], [1, 2])
+  all_open = backdated(on_both((:open, 2), (:open, 2)))
+  expect rule_against("pia", was, now, extension_to(listed))
+    == if listed == [1] { "" } else { rule }
+  expect rule_against("pia", was, all_open, extension_to(listed), [1, 2]) == rule
+  expect rule_against("pia", none, all_open, extension_to(listed), [1, 2]) == rule
+}
+
 test "a staff isn't closed because another was resolved" {
   was = on_both((:resolved, 1), (:open, 1))
   told = Change.closed(Handling { ..handling, staves: [1, 2] })
@@ -544,6 +590,11 @@ fn close_slip(edit state: State) {
   revise(edit state, "pia", score => score.parts[0].changed_in = 4, :closed(handling))
 }
 
+fn extend_slip(edit state: State) {
+  state.corrections.put(("s", "c"), on_both((:resolved, 2), (:open, 4)))
+  revise(edit state, "pia", score => score.parts[1].changed_in = 4, extension_to([2]))
+}
+
 fn agree_cello(edit state: State) {
   stamp = Stamp { ..signed, revision: 4 }
   revise(edit state, "pia", score => score.parts[1].agreement = stamp, :agreed(Agreement {
@@ -572,6 +623,10 @@ test "nobody acts on something that changed after they looked" {
   expect rule_against_seen(with_deleted_bar(1), "pia", seen, state => close_slip(edit state))
     == needs_latest
   expect rule_against_seen(with_deleted_bar(8), "pia", seen, state => close_slip(edit state))
+    == if seen == 2 or seen == 3 { "" } else { rule }
+  expect rule_against_seen(with_deleted_bar(1), "pia", seen, state => extend_slip(edit state))
+    == needs_latest
+  expect rule_against_seen(with_deleted_bar(8), "pia", seen, state => extend_slip(edit state))
     == if seen == 2 or seen == 3 { "" } else { rule }
 }
 

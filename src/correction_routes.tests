@@ -431,3 +431,50 @@ test "an extension is outdated only by the raising or a lost bar" {
     expect shown.json_at("bars") == "[]" and shown.int_at("deleted_bars") == 3
   })
 }
+
+test "an extension touches the parts that have an added staff, and no others" {
+  with_office(quartet, o => {
+    path = o.raise(2, 4, 6)
+    for step in ["resolve", "close"] { _ = o.step(path, step) }
+    for part in [1, 3, 4] { _ = o.agree(part) }
+    expect o.extend(path, [1]).int_at("revision") == 8
+    expect o.latest("canceled_agreements") == "[1,4]" and o.agreed() == [3]
+
+    for step in ["resolve", "close"] { _ = o.step(path, step) }
+    expect refusal(o.proofreader.post("{o.score}/parts/4/agree", seen(7))) == "409 stale"
+    expect o.proofreader.post("{o.score}/parts/2/agree", seen(7)).status() == 200
+    for part in [1, 4] { _ = o.agree(part) }
+    _ = o.release()
+    expect refusal(o.extend(path, [3])) == "409 released"
+  })
+}
+
+test "an extension outdates a step, unless that names only staves that were there before" {
+  with_office(quartet, o => {
+    path = o.raise(2, 4, 6)
+    _ = o.extend(path, [1])
+    for body in [seen(2), seen_on([1], 2), seen_on([1, 2], 2)] {
+      expect refusal(o.engraver.post("{path}/resolve", body)) == "409 stale"
+    }
+
+    expect o.engraver.post("{path}/resolve", seen_on([2], 2)).int_at("revision") == 4
+    expect o.latest("change.staves") == "[2]" and o.statuses(path) == "open resolved"
+    _ = o.extend(path, [3])
+    expect refusal(o.proofreader.post("{path}/close", seen(4))) == "409 stale"
+  })
+}
+
+test "of extensions that race, one wins each staff" {
+  with_office(quartet, o => {
+    path = o.raise(2, 4, 6)
+    lists: List<List<Int>> = [[1], [3, 4], [4]]
+    replies = simulate(only: [], () => tasks.map_index(3, i => {
+      o.proofreader.post("{path}/extend", seen_on(lists[i], 2))
+    }))
+
+    expect replies[0].status() == 200 and o.revision() == 4
+    (loser, staff_count) = if replies[1].status() == 200 { (2, 4) } else { (1, 3) }
+    expect refusal(replies[loser]) == "409 already_on_staff"
+    expect o.editor.get(path).int_at("staves.size") == staff_count
+  })
+}

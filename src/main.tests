@@ -115,3 +115,22 @@ test "whatever fails, all of a step's staves take it, or none does" {
     expect reopen_once(o, path).int_at("revision") == 6 and o.unclosed() == [1, 1, 1]
   })
 }
+
+fn extend_once(o: Office, path: Str) -> Reply {
+  o.proofreader.with_header("idempotency-key", "extend").post("{path}/extend", seen_on([1, 3], 2))
+}
+
+test "whatever fails, all of an extension's staves are added, or none is" {
+  with_office(o => {
+    path = o.raise(2, 4, 6)
+    _ = o.step(path, "resolve")
+    _ = o.agree(1)
+    reply = simulate(() => extend_once(o, path))
+    is_saved = o.revision() == 5
+    if reply.end is :status(200) { expect is_saved }
+    expect o.statuses(path) == if is_saved { "open resolved open" } else { "resolved" }
+    expect o.agreed().is_empty() == is_saved
+
+    expect extend_once(o, path).int_at("revision") == 5 and o.unclosed() == [1, 1, 1]
+  })
+}

@@ -22,6 +22,7 @@ data Pick { mark: Int, staves: List<Int>? = none }
 
 type Job =
   | raise(staves: List<Int>, first: Int, count: Int)
+  | extend(mark: Int, staves: List<Int>)
   | resolve(Pick)
   | close(Pick)
   | reopen(Pick)
@@ -32,7 +33,7 @@ type Job =
 
 fn owners_of(job: Job) -> List<Who> {
   match job {
-    :raise(_, _, _) | :close(_) | :reopen(_) | :agree(_) => [:pia, :pat]
+    :raise(_, _, _) | :extend(_, _) | :close(_) | :reopen(_) | :agree(_) => [:pia, :pat]
     :resolve(_) | :insert(_, _) | :delete(_, _) => [:eno, :eve]
     :release => [:ada, :ed]
   }
@@ -54,11 +55,11 @@ fn Mark.staves_that_are(self, statuses: [Str]) -> List<Int> {
 
 fn Mark.unclosed(self) -> List<Int> { @staves_that_are(["open", "resolved"]) }
 
-// `stepped` is the staves that took a step. Anything else that touches a mark touches all of it.
+// `staves` is those that were added or took a step. Anything else touches all of a mark.
 data Touched {
   bars: Bool = false,
   marks: List<Int> = [],
-  stepped: List<Int>? = none,
+  staves: List<Int>? = none,
   parts: List<Int> = [],
 }
 
@@ -92,8 +93,8 @@ fn Paper.restamp(edit self, pick: Pick, seen: Int, from: [Str], to: Str) -> Touc
   refuse_if(pick.mark >= @marks.size, "404 not_found")
   @check_log(
     seen,
-    touched => touched.marks.has(pick.mark) and match (pick.staves, touched.stepped) {
-      (some(named), some(stepped)) => named.any(staff => stepped.has(staff))
+    touched => touched.marks.has(pick.mark) and match (pick.staves, touched.staves) {
+      (some(named), some(changed)) => named.any(staff => changed.has(staff))
       else => true
     },
   )
@@ -104,7 +105,7 @@ fn Paper.restamp(edit self, pick: Pick, seen: Int, from: [Str], to: Str) -> Touc
   refuse_if(staves.any(staff => not mark.statuses.has(staff)), "400 no_such_staff")
   refuse_if(staves.is_empty() or staves.any(staff => not able.has(staff)), "409 wrong_status")
   for staff in staves { mark.statuses[staff] = to }
-  Touched { marks: [pick.mark], stepped: staves.sorted(), parts: parts_with(staves) }
+  Touched { marks: [pick.mark], staves: staves.sorted(), parts: parts_with(staves) }
 }
 
 fn Paper.do_job(edit self, job: Job, seen: Int) -> Touched {
@@ -118,6 +119,14 @@ fn Paper.do_job(edit self, job: Job, seen: Int) -> Touched {
       statuses: Map<Int, Text> = Map.of(staves, staff => (staff, "open"))
       @marks.push(Mark { statuses, size: count, raised_in: @log.size + 1 })
       Touched { marks: [mark], parts: parts_with(staves) }
+    }
+    :extend(mark, staves) => {
+      refuse_if(mark >= @marks.size, "404 not_found")
+      @check_log(seen, touched => touched.marks.has(mark) and touched.staves is none)
+      refuse_if(staves.any(staff => staff > 3), "400 no_such_staff")
+      refuse_if(staves.any(staff => @marks[mark].statuses.has(staff)), "409 already_on_staff")
+      for staff in staves { @marks[mark].statuses[staff] = "open" }
+      Touched { marks: [mark], staves: staves.sorted(), parts: parts_with(staves) }
     }
     :resolve(pick) => @restamp(pick, seen, ["open"], "resolved")
     :close(pick) => @restamp(pick, seen, ["resolved"], "closed")
@@ -168,7 +177,7 @@ fn Paper.attempt(edit self, order: Order) -> Text {
 // A score on the server, and the ids of its corrections in the order that they were raised.
 data Remote { path: Text, ids: List<Text> = [] }
 
-// The path and the body of a step.
+// The path and the body of a step or an extension.
 fn Remote.step(self, name: Str, pick: Pick, revision: Int) -> (Text, Text) {
   body = if pick.staves is some(staves) { seen_on(staves, revision) } else { seen(revision) }
   ("corrections/{@ids.get(pick.mark) else "none"}/{name}", body)
@@ -181,6 +190,7 @@ fn Remote.send(self, client: TestClient, job: Job, revision: Int) -> Reply {
       ("corrections", finding(staff, first, first + count - 1, revision))
     :raise(staves, first, count) =>
       ("corrections", finding_on(staves, first, first + count - 1, revision))
+    :extend(mark, staves) => @step("extend", Pick { mark, staves }, revision)
     :resolve(pick) => @step("resolve", pick, revision)
     :close(pick) => @step("close", pick, revision)
     :reopen(pick) => @step("reopen", pick, revision)
@@ -215,7 +225,7 @@ fn any_job(edit rng: random.Rng, paper: Paper) -> Job {
   }
 
   pick = Pick { mark, staves: if rng.below(2) == 0 { some(any_staves(edit rng, 2)) } else { none } }
-  match rng.below(12) {
+  match rng.below(13) {
     0 => :raise(any_staves(edit rng, 4), at, count)
     1 | 2 => :resolve(pick)
     3 | 4 => :close(pick)
@@ -223,6 +233,7 @@ fn any_job(edit rng: random.Rng, paper: Paper) -> Job {
     6 => :insert(at, count)
     7 => if rng.below(8) == 0 { :delete(1, paper.bars.size) } else { :delete(at, count) }
     8 => :release
+    9 => :extend(mark, any_staves(edit rng, 2))
     else => :agree(any_staff_or_part(edit rng))
   }
 }
@@ -353,15 +364,24 @@ fn with_span(take object: json.Writer, first: Int, count: Int) -> json.Writer {
   object.put("first", first).put("last", first + count - 1)
 }
 
-fn Entry.told_step(self, name: Str, paper: Paper, ids: [Text]) -> json.Writer {
-  mark = @touched.marks[0]
-  told = json.object().put("type", name).put("correction", ids[mark])
-  if paper.marks[mark].statuses.size == 1 { return told }
-  told.put("staves", @touched.stepped else panic("it's a step"))
+// How many staves it put this mark on.
+fn Entry.staves_marked(self, mark: Int) -> Int {
+  if @job is some(:raise(staves, _, _) | :extend(_, staves)) and @is_about(mark) {
+    staves.size
+  } else {
+    0
+  }
 }
 
-// The `change` that the history should show.
-fn Entry.told(self, paper: Paper, ids: [Text]) -> Text {
+fn Entry.told_staves(self, name: Str, so_far: [Entry], ids: [Text]) -> json.Writer {
+  mark = @touched.marks[0]
+  told = json.object().put("type", name).put("correction", ids[mark])
+  if so_far.sum(entry => entry.staves_marked(mark)) == 1 { return told }
+  told.put("staves", @touched.staves else panic("it's a step or an extension"))
+}
+
+// The `change` that the history should show. `so_far` is the log, up to and including this entry.
+fn Entry.told(self, so_far: [Entry], ids: [Text]) -> Text {
   of_type = json.object()
   job = @job else return of_type.put("type", "created").put("bars", 10).finish()
   told = match job {
@@ -373,9 +393,10 @@ fn Entry.told(self, paper: Paper, ids: [Text]) -> Text {
       if staves.size > 1 { raised = raised.put("staves", staves.sorted()) }
       raised.object("bars", with_span(json.object(), first, count))
     }
-    :resolve(_) => @told_step("resolved", paper, ids)
-    :close(_) => @told_step("closed", paper, ids)
-    :reopen(_) => @told_step("reopened", paper, ids)
+    :extend(_, _) => @told_staves("extended", so_far, ids)
+    :resolve(_) => @told_staves("resolved", so_far, ids)
+    :close(_) => @told_staves("closed", so_far, ids)
+    :reopen(_) => @told_staves("reopened", so_far, ids)
     :insert(at, count) => with_span(of_type.put("type", "bars_inserted"), at, count)
     :delete(at, count) => with_span(of_type.put("type", "bars_deleted"), at, count)
     :agree(part) => of_type.put("type", "agreed").put("part", part)
@@ -397,7 +418,7 @@ fn expect_history(reader: TestClient, path: Str, paper: Paper, ids: [Text], revi
     for at, revision in chunk {
       entry = paper.log[revision - 1]
       paper.expect_stamp(page, "items.{at}", revision)
-      expect page.json_at("items.{at}.change") == entry.told(paper, ids)
+      expect page.json_at("items.{at}.change") == entry.told(paper.log[..revision], ids)
       expect page.json_at("items.{at}.canceled_agreements") == json.encode(entry.canceled)
     }
 
@@ -463,7 +484,7 @@ test "the sessions meet every refusal, and each kind of job is both late and too
   }
 
   // A release that's late at all is too late.
-  expect late.size == 7 and too_late.size == 8
+  expect late.size == 8 and too_late.size == 9
   expect too_late.difference(late).keys() == ["{Job.release}"]
   expect outcomes.keys().sorted() == [
     "200",
@@ -474,6 +495,7 @@ test "the sessions meet every refusal, and each kind of job is both late and too
     "403 wrong_role",
     "404 not_found",
     "409 already_agreed",
+    "409 already_on_staff",
     "409 no_bars_left",
     "409 parts_not_agreed",
     "409 released",
@@ -492,7 +514,7 @@ test "the sessions have steps that miss another on the same correction, with and
       missed = paper.log.last_items(max(paper.log.size - order.seen, 0)).map(entry => entry.touched)
       outcome = paper.attempt(order)
       if order.job is :resolve(pick) | :close(pick) | :reopen(pick)
-          and missed.any(touched => touched.marks.has(pick.mark) and touched.stepped is not none) {
+          and missed.any(touched => touched.marks.has(pick.mark) and touched.staves is not none) {
         _ = outcomes.add((pick.staves is not none, outcome))
       }
     }

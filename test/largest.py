@@ -31,6 +31,11 @@ try:
         for place in [{"staff": STAVES}, {"staves": EVERY_STAFF[::-1]}]
         for _ in range(CORRECTIONS)
     ]
+    for added in [1, STAVES // 2, STAVES - 1]:
+        ids.append(change(proofreader, "corrections", first_bar=1, last_bar=BARS - 1,
+                          text=CLEF * 4000, staves=EVERY_STAFF[added:])["id"])
+        change(proofreader, f"corrections/{ids[-1]}/extend", staves=EVERY_STAFF[:added][::-1],
+               note=CLEF * 4000)
     assert change(engraver, "bars/insert", at=5000, count=1)["bars"] == BARS
 
     server.kill()

@@ -42,6 +42,15 @@ def read_all(token, path, filters=""):
     return items
 
 
+def read_score(token, score_id):
+    path = f"/scores/{score_id}"
+    return {
+        "score": call(token, "GET", path),
+        "corrections": read_all(token, f"{path}/corrections"),
+        "history": read_all(token, f"{path}/history"),
+    }
+
+
 def log_in(name):
     return call(None, "POST", "/login", {"name": name, "password": PASSWORD})["token"]
 

@@ -9,19 +9,9 @@ import json
 import os
 import tarfile
 
-from service import call, log_in, read_all, start
+from service import call, log_in, read_score, start
 
 HERE = os.path.dirname(__file__)
-
-
-def read_score(token, score_id):
-    path = f"/scores/{score_id}"
-    return {
-        "score": call(token, "GET", path),
-        "corrections": read_all(token, f"{path}/corrections"),
-        "history": read_all(token, f"{path}/history"),
-    }
-
 
 with tarfile.open(os.path.join(HERE, "one_staff.tar.xz")) as archive:
     archive.extractall("data")
@@ -51,6 +41,14 @@ try:
     server = start()
     for shown in [changed, sonata]:
         assert read_score(pia, shown["score"]["id"]) == shown
+
+    # One that's still in the old form can be extended.
+    old = sonata["corrections"][0]
+    extend = f"/scores/{sonata['score']['id']}/corrections/{old['id']}/extend"
+    refusal = call(pia, "POST", extend, {"revision": 6, "staves": [4]}, refused=409)
+    assert refusal["error"] == "stale"
+    assert call(pia, "POST", extend, {"revision": 7, "staves": [4]}) == dict(
+        old, revision=9, status="open", staves=old["staves"] + [{"staff": 4, "status": "open"}])
 finally:
     server.kill()
     server.wait()

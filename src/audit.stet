@@ -224,6 +224,19 @@ pub spec fn closes_were_checked(before: State, after: State, role: Role?) -> Boo
   }
 }
 
+// Rule 12: no work has to be done again because of an extension.
+pub spec fn extensions_undo_nothing(before: State, after: State) -> Bool {
+  every key: (Text, Text) {
+    if before.corrections.row(key) is some(earlier)
+        and new_event(before, after, key.0)?.change is some(:extended(_)) {
+      after.corrections.row(key) is some(later)
+        and later.finding == earlier.finding
+        and after.bars.row(key.0) == before.bars.row(key.0)
+        and every on in earlier.staves { later.staves.has(on) }
+    }
+  }
+}
+
 // Whether an earlier event changed what a later one acts on.
 spec fn gets_in_the_way(state: State, id: Str, earlier: Event, later: Change) -> Bool {
   moved_bars = earlier.change is :bars_inserted(_) | :bars_deleted(_)

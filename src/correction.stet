@@ -89,6 +89,22 @@ pub fn Correction.listing(self, staves: [StaffNumber]) -> List<StaffNumber>? {
 
 // Adds these staves, open, or fails if it already has one of them. They have to be different.
 pub fn Correction.extend(edit self, staves: [StaffNumber], revision: Revision) {
+  claim succeeds == every was in old @staves { not staves.has(was.staff) }
+  claim if succeeds { @staves.size == old @staves.size + staves.size }
+  claim if succeeds {
+    (every was in old @staves { @staves.has(was) })
+      and (every staff in staves {
+        any on in @staves { on.staff == staff }
+      })
+      and every on in @staves {
+        if staves.has(on.staff) {
+          on.status is :open and on.changed_in == revision
+        } else {
+          (old @staves).has(on)
+        }
+      }
+  }
+
   if staves.first_where(staff => @progress_on(staff) is not none) is some(own) {
     fail error.conflict("the correction is already on staff {own}", code: "already_on_staff")
   }

@@ -554,6 +554,7 @@ pub State is saved_state.Stored {
 
     if not tx.skips_proof {
       proved require audit.closes_were_checked(before, after, role)
+      proved require audit.extensions_undo_nothing(before, after)
       proved require if before.has_sound_anchors() { after.has_sound_anchors() }
       proved require if before.is_honestly_signed_off() { after.is_honestly_signed_off() }
       proved require if before.has_sound_anchors() {

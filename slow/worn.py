@@ -24,8 +24,8 @@ try:
     score = "/scores/" + call(editor, "POST", "/scores", {
         "title": "Air",
         "bars": 1,
-        "staves": ["Flute"],
-        "parts": [{"name": "Flute", "staves": [1]}],
+        "staves": ["Flute 1", "Flute 2"],
+        "parts": [{"name": "Flutes", "staves": [1, 2]}],
     })["id"]
     revision = 1
 
@@ -46,12 +46,14 @@ try:
         change(engraver, "bars/insert", at=1, count=1)
         change(engraver, "bars/delete", at=1, count=1)
 
-    # Each is resolved from the oldest revision that's allowed, which is before every deletion.
+    # Each is resolved and extended from the oldest revision that's allowed, before every deletion.
     for correction in corrections:
         path = f"corrections/{correction['id']}"
         change(engraver, f"{path}/resolve", revision=correction["revision"])
+        change(proofreader, f"{path}/extend", revision=correction["revision"], staves=[2])
+        change(engraver, f"{path}/resolve")
         assert change(proofreader, f"{path}/close")["bars"] == [{"first": 1, "last": BARS}]
-        assert len(read_all(editor, f"{score}/{path}/history")) == 3
+        assert len(read_all(editor, f"{score}/{path}/history")) == 5
 
     assert len(read_all(editor, f"{score}/corrections")) == CORRECTIONS
     assert len(read_all(editor, f"{score}/history")) == revision

@@ -63,6 +63,16 @@ A wrong tempo mark is raised once, and then fixed and checked staff by staff.
 The correction is still `open`, with
 `"staves":[{"staff":1,"status":"closed"},{"staff":2,"status":"open"}]`.
 
+### Extending a correction
+A wrong dynamic is raised in the flute, and later found in the oboe too.
+
+    loud=$duet/corrections/$(post $pia $duet/corrections '{"revision":5,"staff":1,
+      "first_bar":4,"last_bar":6,"text":"f should be p"}' | field id)
+    post $eno $loud/resolve '{"revision":6}'
+    post $pia $loud/extend '{"revision":7,"staves":[2],"note":"Here too"}'
+
+It now has `"staves":[{"staff":1,"status":"resolved"},{"staff":2,"status":"open"}]`.
+
 ## The API
 Send the token from `/login` as `Authorization: Bearer TOKEN`. Everyone who is signed in can read
 everything. Bars, staves and parts are numbered from 1.
@@ -73,6 +83,7 @@ everything. Bars, staves and parts are numbered from 1.
 | `POST /scores/:id/corrections` | proofreader | `revision`, either `staff` or `staves`, `first_bar`, `last_bar`, `text` |
 | `POST /scores/:id/corrections/:id/resolve` | engraver | `revision`, and perhaps `staves` and a `note` |
 | `POST /scores/:id/corrections/:id/close`, `…/reopen` | proofreader | the same |
+| `POST /scores/:id/corrections/:id/extend` | proofreader | `revision`, `staves` (those to add), and perhaps a `note` |
 | `POST /scores/:id/bars/insert`, `…/delete` | engraver | `revision`, `at` (the first new or deleted bar), `count` |
 | `POST /scores/:id/parts/:number/agree` | proofreader | `revision` |
 | `POST /scores/:id/release` | editor | `revision` |
@@ -88,17 +99,22 @@ everything. Bars, staves and parts are numbered from 1.
 | `GET /healthz` | anyone | |
 
 - **Staves.** In a request, `staves` lists one or more different staves, in any order. A
-  correction's staves never change, and its `staves` shows the status of each. Its `staff` is the
+  correction never loses a staff, and its `staves` shows the status of each. Its `staff` is the
   lowest. Its own `status` is `open` if any staff is open, else `resolved` if any is resolved, else
   `closed`.
 - **Steps.** If a resolve, close or reopen names `staves`, all of them take the step, or none does.
   One that isn't the correction's gets 400 `no_such_staff`, and one that can't take the step gets
   409 `wrong_status`. If it names none, every staff that can take the step does, and it gets 409
   `wrong_status` if none can.
+- **Extending** adds staves to a correction, whatever its status, and even if it has no bars left.
+  They start `open`, and the rest of it stays as it was. All of them are added, or none is. One that
+  the score lacks gets 400 `no_such_staff`. Failing that, one that the correction already has gets
+  409 `already_on_staff`. The reply is 200, with the correction.
 - **Revisions.** Each change makes a new revision of its score. In a request, `revision` is the one
   that you were reading. You get 409 `stale` if what you're acting on has changed since: the bar
-  numbers, the correction or the part. A correction changes when it's raised, takes a step or loses
-  a bar, but not when it only moves. If you name `staves`, steps on its other staves don't count.
+  numbers, the correction or the part. A correction changes when it's raised, is extended, takes a
+  step or loses a bar, but not when it only moves. If a step names `staves`, what happened on other
+  staves doesn't count. For an extension, only the raising and a lost bar count.
   Other people's work elsewhere doesn't get in your way. But a release is about the whole score, so
   it has to name the latest revision, even if that's just an agreement.
 - **Where a correction is.** Its `bars` is a list of ranges in today's numbers. If two bars are
@@ -106,13 +122,14 @@ everything. Bars, staves and parts are numbered from 1.
 - **Deleted bars.** A correction keeps the bars that it has left, and `deleted_bars` counts the
   rest. With none left, it still has to be resolved and closed. `original_bars` says where it began.
 - **Agreement.** A part can be agreed once every correction is closed on the part's own staves. Its
-  `unclosed_corrections` counts each of the others once. Raising or reopening cancels agreement on
-  the parts that have a staff which was raised or reopened, and editing bars cancels it on all.
+  `unclosed_corrections` counts each of the others once. Raising, adding or reopening a staff
+  cancels agreement on the parts that have it, and editing bars cancels it on all.
 - **Filters.** A correction is listed if a single staff of it passes all the filters given, where
   `?status=` goes by that staff's status. So `?part=3&status=resolved` is what to check in part 3.
 - **History** has an event for each revision, oldest first: who did what and when, in the bar
-  numbers of the time, and which agreements that canceled. For a correction on several staves, the
-  event's `change` has the `staves` that were raised or took the step.
+  numbers of the time, and which agreements that canceled. If a correction had several staves by
+  then, the event's `change` has the `staves` that were raised, were added or took the step, as in
+  `{"type":"extended","correction":"…","staves":[2],"note":"Here too"}`.
 - **Lists** of scores, corrections and events have `items` and `next`. Pass `next` as `?from=` until
   it's null. `?limit=` is up to 200.
 - **Errors** look like `{"error":"stale","message":"…"}`. To retry a change safely, send it with an
@@ -124,9 +141,11 @@ everything. Bars, staves and parts are numbered from 1.
 ## What's proved
 For every route, and checked again before each change is saved (`State.rules`):
 - An engraver never closes a correction. Only the role in the table above can create, raise,
-  resolve, close, reopen, edit bars, agree or release, and nobody's role changes.
-- A correction is never removed, reworded or pinned to other bars or staves. Bars are only inserted
-  and deleted: they're never reordered, and a deleted one never comes back.
+  extend, resolve, close, reopen, edit bars, agree or release, and nobody's role changes.
+- A correction is never removed, reworded or pinned to other bars. Bars are only inserted and
+  deleted: they're never reordered, and a deleted one never comes back.
+- A correction never loses a staff, and gains one only when a proofreader extends it. The added
+  staves start open, and its text, its bars and the status of its other staves stay as they were.
 - A part is agreed only with every correction closed on its staves. A score is released only with
   every part agreed and every correction closed on every staff, and then never changes.
 - A correction is closed on a staff only by a proofreader, and only if it has been resolved on that
@@ -135,12 +154,13 @@ For every route, and checked again before each change is saved (`State.rules`):
   has none of them.
 - A change to bars or to a correction cancels agreement on every part that it touches, and nothing
   else cancels an agreement.
-- Nothing is raised, stepped, inserted, deleted or agreed on a revision that's outdated for it. For
-  a step, that goes by the staves that take it. A score is released only on its latest revision.
+- Nothing is raised, extended, stepped, inserted, deleted or agreed on a revision that's outdated
+  for it. For a step, that goes by the staves that take it. A score is released only on its latest
+  revision.
 - Each change to a score adds one event, with its author and time, that says what happened and which
   agreements that canceled. No event is edited or removed. The name on a correction, an agreement or
   a release is its caller's.
-- Every staff is in a part, and a correction is only raised on its score's staves. A score's title,
+- Every staff is in a part, and a correction is only put on its score's staves. A score's title,
   staves and parts never change.
 
 For every route, but not checked as the server runs, so only of data that has followed these rules
@@ -149,11 +169,13 @@ from the start:
 - No correction is ever unclosed on a staff of an agreed part or a released score.
 - When a request is carried out, the history has no event after the revision that it names which
   changed what it acts on. A deletion changes just the corrections that lose a bar to it, and a step
-  acts on just the staves that take it. For a release, there's no later event at all.
+  acts on just the staves that take it. For an extension, just the raising and a lost bar count. For
+  a release, there's no later event at all.
 
-For the function behind each of creating, raising, stepping, editing bars, agreeing and releasing:
+For the function behind each of creating, raising, extending, stepping, editing bars, agreeing and
+releasing:
 - It succeeds if the request is valid and up to date, and refuses it otherwise. That includes a step
-  that names no staves being outdated by a step on any of the correction's.
+  that names no staves being outdated by a step on any of the correction's, or by an extension.
 - It records what was asked for: the score, revision, bars, staves, text, step, note and part. A
   step is for the staves that it names, or else for all that can take it.
 
@@ -185,5 +207,6 @@ often from outdated revisions, and it checks each exact refusal, both scores aft
 and every history after a restart. src/state.tests breaks each of the checked rules on purpose, and
 test/largest.py runs the largest score through the built program. slow/worn.py, which is run by
 hand, checks that requests stay quick after 130,000 edits to a score's bars. test/upgrade.py starts
-the built program on data from an earlier build, with two admins and a released score, and
-test/upgrade_staves.py on data from when a correction had just one staff.
+the built program on data from an earlier build, with two admins and a released score,
+test/upgrade_staves.py on data from when a correction had just one staff, and test/upgrade_extend.py
+on data from before one could be extended.

@@ -110,6 +110,8 @@ pub fn Correction.extend(edit self, staves: [StaffNumber], revision: Revision) {
   }
 
   added = staves.map(staff => Progress { staff, changed_in: revision })
+
+  // allow(slow-guard): checking the order of at most 200 staves costs less than sorting them.
   @staves = (@staves + added).sorted_by(on => on.staff)
 }
 

@@ -139,7 +139,10 @@ everything. Bars, staves and parts are numbered from 1.
   staves.
 
 ## What's proved
-For every route, and checked again before each change is saved (`State.rules`):
+A step is a resolve, a close or a reopening. A request is outdated if what it acts on has changed
+since the revision that it names, as "Revisions" says above.
+
+These are proved for every route, and checked again before each change is saved (`State.rules`):
 - An engraver never closes a correction. Only the role in the table above can create, raise,
   extend, resolve, close, reopen, edit bars, agree or release, and nobody's role changes.
 - A correction is never removed, reworded or pinned to other bars. Bars are only inserted and
@@ -150,57 +153,60 @@ For every route, and checked again before each change is saved (`State.rules`):
   every part agreed and every correction closed on every staff, and then never changes.
 - A correction is closed on a staff only by a proofreader, and only if it has been resolved on that
   staff ever since the revision that they name.
-- A step changes just the staves that its event is for, and neither cancels nor outdates a part that
-  has none of them.
-- A change to bars or to a correction cancels agreement on every part that it touches, and nothing
-  else cancels an agreement.
-- Nothing is raised, extended, stepped, inserted, deleted or agreed on a revision that's outdated
-  for it. For a step, that goes by the staves that take it. A score is released only on its latest
-  revision.
+- A step changes just the staves that its event says took it.
+- Editing bars cancels agreement on every part. Raising, extending or a step cancels it on the parts
+  that have a staff which was raised, was added or took the step. Nothing else cancels an agreement,
+  or outdates a request to agree.
+- No outdated request is carried out, and a score is released only on its latest revision. Here and
+  in the next list, only the staves that a step changes count as what it acts on.
 - Each change to a score adds one event, with its author and time, that says what happened and which
-  agreements that canceled. No event is edited or removed. The name on a correction, an agreement or
-  a release is its caller's.
+  agreements that canceled. No event is edited or removed. A raising, an agreement or a release is
+  saved under the account that sent it.
 - Every staff is in a part, and a correction is only put on its score's staves. A score's title,
   staves and parts never change.
 
-For every route, but not checked as the server runs, so only of data that has followed these rules
-from the start:
+These are proved for every route too. They aren't checked as the server runs, so they hold only of
+data that has followed the rules from the start:
 - Through any change, a correction points at just those of its bars that remain.
 - No correction is ever unclosed on a staff of an agreed part or a released score.
-- When a request is carried out, the history has no event after the revision that it names which
-  changed what it acts on. A deletion changes just the corrections that lose a bar to it, and a step
-  acts on just the staves that take it. For an extension, just the raising and a lost bar count. For
-  a release, there's no later event at all.
+- The history bears out that no outdated request is carried out: no event after the revision that it
+  names changed what it acts on. Inserting a bar among a correction's doesn't count as changing the
+  correction, and nor does deleting that bar again.
 
-For the function behind each of creating, raising, extending, stepping, editing bars, agreeing and
-releasing:
-- It succeeds if the request is valid and up to date, and refuses it otherwise. That includes a step
-  that names no staves being outdated by a step on any of the correction's, or by an extension.
-- It records what was asked for: the score, revision, bars, staves, text, step, note and part. A
+These are proved of the functions that create, raise, extend, take a step, edit bars, agree and
+release, once a request has been read and its sender's role accepted:
+- Each carries out a request that's valid and up to date, and refuses any other. Here, a step that
+  names no staves is outdated by an extension, or by a step on any of the correction's staves.
+- Each records what was asked for: the score, revision, bars, staves, text, step, note and part. A
   step is for the staves that it names, or else for all that can take it.
 
-And a correction that's shown by itself has its status, each of its staves with their status, its
-score's latest revision, and the numbers that its bars have in that revision. For one in a list,
-that's only tested.
+One thing is proved of replies. A correction that's shown by itself, and not in a list, has the
+right `status`, `staves`, `bars` and `revision`.
 
-The function that dismisses earlier admins, if it succeeds, has had the library disable every admin
-but the successor that it's given, and nobody else. That a start calls it for the new admin, in the
-change that adds them, is only tested. The compiler checks that no route uses a permission that would
-cover an admin, and that nothing calls the library to enable an account or change its rank.
+Two things are proved of accounts:
+- If the function that dismisses earlier admins succeeds, it has dismissed every admin but the
+  successor that it's given, and nobody else.
+- No route asks the server library for the right to dismiss an admin. Nothing asks it to bring a
+  dismissed account back, or to change whether an account is an admin.
 
 ### Where the proofs stop
 - They trust the server library's store and sign-in.
+- They're about accounts, and not people. The admin can invite an engraver again under another name,
+  as a proofreader, or use an invitation themselves.
 - They don't rule out a panic or a timeout. A change that meets one is saved whole or not at all.
-- The rules see the revision that an event records, and not the request. That it's the one that was
-  sent is proved of today's functions, so a new route needs that claim too.
-- They end at what's saved. Apart from those four fields of a correction, they don't cover a reply.
+- The proofs for every route go by the revision that an event records. That it's the one that was
+  sent is proved only of today's functions, so a new route needs that claim too.
 
 ## What's only tested
-That each URL reaches the right function with the request's values, and lets in its own role; which
-status and code a refusal has; what replies, lists and pages of history show, including the filters
-and that a part counts a correction once; that older data opens as it was; the rest of accounts,
-including that a replaced admin stays out and that a start always leaves a working one; and behavior
-under races, crashes and disk faults.
+- Reading a request: that each URL reaches the right function with the request's values, and lets in
+  its own role. That includes which bodies are well formed, and so the limits under "Sizes".
+- Which status and code a refusal has.
+- Everything else that replies, lists and pages of history show. That includes people's names, a
+  correction's `text` and `deleted_bars`, the filters, and that a part counts a correction once.
+- That older data opens as it was.
+- The rest of accounts. That includes that a start dismisses the earlier admins in the change that
+  adds the new one, that a replaced admin stays out, and that a start always leaves a working one.
+- Behavior under races, crashes and disk faults.
 
 src/paper.tests compares the server with a pencil-and-paper model. Six people work on two scores,
 often from outdated revisions, and it checks each exact refusal, both scores after every request,

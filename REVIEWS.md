@@ -1,5 +1,61 @@
 # Reviews
 
+## 2027-01-07, second review, of commit a39bd5b
+**One small bug was found, in replacing the admin.** None was found in scores or corrections. This
+review looked where the one below didn't, and that one's four questions are still open.
+
+### The bug
+**An `ADMIN_NAME` that isn't UTF-8 dismisses the admin, and the new one can't log in by their name.**
+- **Input.** With ada as admin, stop the server. Start it with José's name as a settings file saved
+  in Latin-1 has it. In bash, that's:
+
+      ADMIN_NAME=$'Jos\xe9' ADMIN_PASSWORD='a long password' tmp/main
+
+- **The right answer.** The name is refused with a warning, and ada stays, or else José can log in.
+  Rule 9 in NOTES.md says that no start leaves the server without a working admin. The same byte is
+  refused in `ADMIN_PASSWORD` and in an invitation's name.
+- **What it did.** It gave no warning, and dismissed ada for good: her token gets 401, and her login
+  403 `shut_out`. Logging in as `José` gets 401 `bad_password`, and with the Latin-1 bytes 400
+  `bad_name`. The account's name is `Jos` and the private-use character U+10FEE9. A first start, on
+  no data, also adds an admin who can't log in as `José`.
+- **How bad it is.** No work is lost. The garbled name does log in, if a colleague copies it from
+  `/people`, and another start with a new name adds a working admin.
+
+### For the owner to decide
+1. **Restoring a backup undoes a dismissal, and reuses revision numbers.** README.md says to back up
+   before an upgrade, but nothing about restoring. Copy the data at revision 1. Eno inserts 4 bars
+   at 1 (2), and bea replaces ada. Then start on the copy.
+   - Ada's old token works again, unless `ADMIN_NAME=bea` and its password are still set.
+   - Eno deletes 4 bars at 1, which is revision 2 again. Pia read the lost revision 2, and raises at
+     its bar 10. She gets 201, pinned eight bars after the music that she meant.
+
+   Should README.md say to repeat the dismissals after a restore, and to have everyone read again?
+2. **A name can look just like a colleague's.** With pia on the staff, inviting `ріа`, in Cyrillic
+   letters, gets 201. That makes question 2 below worse, since a thief's accounts are told by their
+   names alone, and the history shows only names. Should such a name be refused?
+
+### What was tried
+All but the last was on the built program.
+- **Upgrades.** About 13,000 random changes, carried out or refused, were checked against a model
+  while the data went through builds of 058cdcd, c1f96c2, 64c03d1 and today's, in turn and by jumps.
+  After each upgrade, everything read as before, and older idempotency keys got their first replies.
+  All 36 scores were then released. Each older build refused today's data, and left it usable.
+- **The admin's settings.** Thirty odd names and passwords, with spaces, line breaks, accents, bad
+  bytes and great lengths. Only the bug above left no working admin.
+- **Accounts.** A release or a password change whose last byte was held back until after a
+  dismissal, a logout or a new password got 401. Also tried: inviting active and dismissed names,
+  one idempotency key across people and routes, and 22 logins. The tokens, codes and password that
+  were searched for weren't in the log or the data.
+- **Odd requests.** Encoded and overlong paths, repeated filters, broken Unicode, deep JSON, and a
+  part that lists 990,000 staves.
+- **The disk.** Six clients wrote until a limit on file size gave them 507, and just the 695 accepted
+  corrections were there after a kill. Twelve copies of a busy data folder all opened, with every
+  correction that had been accepted before the copy began.
+- **Size.** 400 corrections, each split into 5,000 ranges, were listed correctly in 1.6 s. Forty
+  readers of that list at once all got 200, with `STET_MEMORY=512M`.
+- **Time,** in a simulation. Tokens and invitations expired, an expired invitation was replaced, and
+  corrections and history kept their order when the clock went back 40 days.
+
 ## 2027-01-07, of commit 281505d
 **No bug was found.**
 

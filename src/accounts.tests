@@ -1,5 +1,8 @@
 import tasks
-import server/scenarios { TestClient, anonymous, as_user, kill, power_loss, start, wait }
+import server/scenarios {
+  TestClient, anonymous, as_user, checkpoint, kill, power_loss, program_is_running, send_sigterm,
+  start, wait,
+}
 import ./office { air, hire, refusal, seen, signed_in, with_office, with_server }
 
 with scenarios
@@ -215,6 +218,47 @@ test "a start whose name or password is refused keeps the admin, and can be trie
 
     start_with_admin("bea")
     expect standings(signed_in("bea")) == "ada dismissed, bea active, zed invited"
+  })
+}
+
+// Restarts the server. Returns what it logged if it stopped, or none if it serves.
+fn try_start(name: Str, password: Str) -> Text? {
+  if program_is_running() { send_sigterm() }
+  since = checkpoint()
+  start(["ADMIN_NAME={name}", "ADMIN_PASSWORD={password}"])
+  if program_is_running() { return none }
+  expect since.exit_codes() is [code] and code != 0
+  expect since.output() == ""
+  since.log_lines().join("\n")
+}
+
+test "a start that can't add its new admin stops, and says which setting is wrong" {
+  with_office(o => {
+    _ = office.invite(o.editor, "bea", "editor")
+    for name in ["bea", "Eno"] {
+      expect try_start(name, "a long password")?.contains("ADMIN_NAME") == true
+    }
+
+    for password in ["short", ""] {
+      expect try_start("cyd", password)?.contains("ADMIN_PASSWORD") == true
+    }
+
+    expect try_start("", "") is none
+    expect office.invite(o.editor, "zed", "editor").status() == 201
+    expect standings(o.editor) == "ada active, bea invited, eno active, pia active, zed invited"
+
+    start_with_admin("cyd")
+    cyd = signed_in("cyd")
+    for (name, password) in [
+      ("cyd", "cyd password"),
+      ("ada", "ada password"),
+      ("Cyd", ""),
+      ("", ""),
+    ] {
+      expect try_start(name, password) is none
+      expect standings(cyd)
+        == "ada dismissed, bea invited, cyd active, eno active, pia active, zed invited"
+    }
   })
 }
 

@@ -1,8 +1,9 @@
 import tasks
 import server/scenarios {
   TestClient, anonymous, as_user, checkpoint, kill, power_loss, program_is_running, send_sigterm,
-  start, wait,
+  set_disk_fault, start, wait,
 }
+import ./main
 import ./office { air, hire, refusal, seen, signed_in, with_office, with_server }
 
 with scenarios
@@ -259,6 +260,134 @@ test "a start that can't add its new admin stops, and says which setting is wron
       expect standings(cyd)
         == "ada dismissed, bea invited, cyd active, eno active, pia active, zed invited"
     }
+  })
+}
+
+fn log_in_as(name: Str, password: Str) -> scenarios.Reply {
+  anonymous().post("/login", json.object().put("name", name).put("password", password).finish())
+}
+
+// What has to hold of any start with a name that no admin has had, when `ada` is in charge. Either
+// it stops and changes nobody, or these very settings log in as the only admin. Returns what it
+// logged if it stopped.
+fn expect_replaced_or_stopped(ada: TestClient, name: Str, password: Str) -> Text? {
+  before = standings(ada)
+  message = try_start(name, password)
+  if message is none {
+    successor = as_user("successor").with_login(log_in_as(name, password))
+    expect successor.get("/me").text_at("name") == name
+    expect office.invite(successor, "zed", "editor").status() == 201
+    expect ada.get("/me").status() == 401
+  } else {
+    expect try_start("", "") is none
+    expect standings(ada) == before
+    expect office.invite(ada, "zed", "editor").status() == 201
+  }
+
+  message
+}
+
+// Names are built from these, so that they're often taken, malformed or near the limit on size.
+const name_pieces: List<Text> = [
+  "Eno",
+  "eve",
+  "tim",
+  "Jose\u{301}",
+  "@example.com",
+  "abcdefghijklmnopqrstuvwxyz012345",
+  " ",
+  ".",
+  "/",
+  "\n",
+  "\u{200d}",
+]
+
+// Ada is the admin, eno has joined, eve is invited and tim is dismissed.
+fn with_everyone(scene: fn(TestClient)) {
+  with_server(() => {
+    ada = signed_in("ada")
+    _ = hire(ada, "eno", "engraver")
+    _ = office.invite(ada, "eve", "editor")
+    _ = ada.delete("/people/{office.invite(ada, "tim", "proofreader").text_at("id")}")
+    scene(ada)
+  })
+}
+
+test "whatever its new name is, a start replaces the admin, or stops and blames ADMIN_NAME" {
+  set_time_limit(120s)
+  name = "{each(name_pieces)}{each(name_pieces + [""])}"
+  with_everyone(ada => {
+    message = expect_replaced_or_stopped(ada, name, "a long password") else return
+    expect message.contains("ADMIN_NAME") and not message.contains("ADMIN_PASSWORD")
+    expect not message.contains("a long password")
+
+    // It had a reason to stop: nobody new could be invited by that name either.
+    size = ada.get("/people").int_at("people.size")
+    _ = office.invite(ada, name, "editor")
+    expect ada.get("/people").int_at("people.size") == size
+  })
+}
+
+test "whatever its password is, a start replaces the admin, or stops and blames ADMIN_PASSWORD" {
+  (password, is_good) = each(
+    ("8 chars.", true),
+    (" in spaces ", true),
+    ("cafe\u{301} au lait", true),
+    ("x".repeat(4096), true),
+    ("7 chars", false),
+    ("iloveyou", false),
+    ("\t".repeat(8), false),
+    ("from Windows\r", false),
+    ("x".repeat(4097), false),
+  )
+  with_everyone(ada => {
+    message = expect_replaced_or_stopped(ada, "cyd", password)
+    expect (message is none) == is_good
+    if message is some(text) {
+      expect text.contains("ADMIN_PASSWORD") and not text.contains("ADMIN_NAME")
+      expect not text.contains(password)
+    }
+  })
+}
+
+test "a start that can't save its new admin stops" {
+  with_everyone(ada => {
+    send_sigterm()
+    set_disk_fault(:full)
+    expect try_start("cyd", "cyd password") is not none
+
+    // Old settings don't need to save anything.
+    expect try_start("ada", "") is none
+    set_disk_fault(:ok)
+    expect try_start("", "") is none
+    expect expect_replaced_or_stopped(ada, "cyd", "cyd password") is none
+  })
+}
+
+test "a first start stops too if it can't add its admin" {
+  (name, password, setting) =
+    each(("ada ", "a long password", "ADMIN_NAME"), ("ada", "short", "ADMIN_PASSWORD"))
+  scenarios.run(main.main, autostart: false, () => {
+    expect try_start(name, password)?.contains("{setting}:") == true
+    expect try_start("", "") is none
+    start_with_admin("ada")
+    expect standings(signed_in("ada")) == "ada active"
+  })
+}
+
+test "a start serves with any name that logs in as a past or present admin, whatever the password" {
+  with_server(() => {
+    for name in ["bea", "cyd@example.com", "José"] {
+      expect try_start(name, "a long password") is none
+    }
+
+    jose = as_user("jose").with_login(log_in_as("José", "a long password"))
+    for name in [" Bea\n", "b\u{200d}ea", "Cyd@Example.com", "JOSE\u{301}"] {
+      expect log_in_as(name, "a long password").status() is 200 | 403
+      for password in ["", "short", "another password"] { expect try_start(name, password) is none }
+    }
+
+    expect standings(jose) == "José active, ada dismissed, bea dismissed, cyd@example.com dismissed"
   })
 }
 

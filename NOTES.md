@@ -25,6 +25,7 @@ None.
 11. A correction never loses a staff, and gains one only when a proofreader extends it.
 12. Extending a correction changes neither its text, nor its bars, nor the status of a staff that it
     had.
+13. A start that's given a new admin's name never serves with an earlier admin in charge.
 
 ## Other rules
 - Every staff has to be in a part, and parts may share a staff. A score's title, staves and parts
@@ -60,6 +61,8 @@ None.
   request is served. The people whom they invited stay as they are, whether or not they've joined.
 - A start that adds no admin dismisses nobody and brings nobody back. So data that already has two
   admins keeps both until the next is added.
+- A start that stops exits with 2 if a setting is wrong, and with 1 if the admin couldn't be saved.
+  If both settings are wrong, it names `ADMIN_NAME`. A name of only spaces is wrong, and not empty.
 - `ADMIN_PASSWORD` is only an admin's first password, so changing the setting doesn't reset it.
 - A token lasts 30 days, and each person can have 20. A password needs at least 8 characters.
 - A name is never used again. Someone who forgets their password or changes jobs is dismissed, and

@@ -20,8 +20,14 @@ nobody here has had, even in an invitation:
 Before it serves a request, that adds bea and dismisses every earlier admin for good. Their work
 stands under their names. No request can dismiss an admin.
 
-Then log in as bea, and check that `/people` shows the old admin as `dismissed`. If the name had been
-used, or the password was refused, the server still starts, and the old admin is still in charge.
+If bea can't be added, the server doesn't start. It exits with a nonzero status, and says which
+setting is wrong and why, or that it couldn't save her. Nobody is added or dismissed, so mend that
+and start it again. A first start works the same way. If the disk failed as she was being saved, the
+next start may find the whole replacement done.
+
+A start with no name, an empty one, or that of a past or present admin serves whatever the password
+is, and changes nobody. Names compare as they do at login. So log in as bea, and check that
+`/people` shows the old admin as `dismissed`.
 
 After a theft, look through the rest of `/people` too. Everyone whom the old admin invited stays,
 whether or not they've joined, so dismiss anyone whom the thief may have invited. That includes a
@@ -183,7 +189,8 @@ release, once a request has been read and its sender's role accepted:
 One thing is proved of replies. A correction that's shown by itself, and not in a list, has the
 right `status`, `staves`, `bars` and `revision`.
 
-Two things are proved of accounts:
+Three things are proved of accounts:
+- The server never serves if the function that adds the admin has failed.
 - If the function that dismisses earlier admins succeeds, it has dismissed every admin but the
   successor that it's given, and nobody else.
 - No route asks the server library for the right to dismiss an admin. Nothing asks it to bring a
@@ -205,7 +212,8 @@ Two things are proved of accounts:
   correction's `text` and `deleted_bars`, the filters, and that a part counts a correction once.
 - That older data opens as it was.
 - The rest of accounts. That includes that a start dismisses the earlier admins in the change that
-  adds the new one, that a replaced admin stays out, and that a start always leaves a working one.
+  adds the new one, that it fails if it can't, that a replaced admin stays out, and that a start
+  always leaves a working one.
 - Behavior under races, crashes and disk faults.
 
 src/paper.tests compares the server with a pencil-and-paper model. Six people work on two scores,

@@ -2,6 +2,7 @@
 // role, and hands them a code with which they choose their own password.
 import error
 import json { Json }
+import settings
 import server/account
 import server/auth
 import server/http { Anyone, Created, NoLimit, Reply, Request, Response, SignedIn, Staff }
@@ -30,9 +31,13 @@ pub fn add_routes(edit router: http.Router<Text>) {
   })
 }
 
-// Adds the editor whom ADMIN_NAME and ADMIN_PASSWORD describe, unless that name has been used. The
-// same change dismisses every earlier admin, so both happen or neither does.
+// Adds the editor whom ADMIN_NAME and ADMIN_PASSWORD describe, unless there's no name or it's that
+// of an admin, past or present. The same change dismisses every earlier admin, so both happen or
+// neither does. If neither does, this fails, and the server mustn't start.
 pub fn add_admin() {
+  name = settings.text("ADMIN_NAME") else ""
+  is_new = not name.is_empty() and not is_admin(name)
+  if is_new { check_new_admin(name) }
   members.add_admin_from_env_with(
     "ADMIN_NAME",
     "ADMIN_PASSWORD",
@@ -43,6 +48,38 @@ pub fn add_admin() {
       dismiss_other_admins(edit tx, admin.id)
     },
   )
+
+  // The library only logs a warning when it can't add an admin, as on a full disk.
+  if is_new and not is_admin(name) {
+    fail error.other("the admin in ADMIN_NAME couldn't be saved, so the server won't start")
+  }
+}
+
+// Whether they've been dismissed or not. This compares names as a login does.
+fn is_admin(name: Str) -> Bool { database.members().by_name(name)?.role == admin_rank }
+
+// Says which setting the library would refuse and why, since it doesn't tell its caller.
+fn check_new_admin(name: Str) {
+  if database.members().by_name(name) is not none {
+    fail settings.invalid(
+      "ADMIN_NAME",
+      "someone who isn't an admin has had it, or been invited by it",
+    )
+  }
+
+  if not account.is_visible_name(name) {
+    fail settings.invalid("ADMIN_NAME", "it has an invisible character, or a space at one end")
+  }
+
+  if name.size > 64 {
+    fail settings.invalid("ADMIN_NAME", "it's longer than 64 bytes")
+  }
+
+  if name.has('/') or name is "." | ".." {
+    fail settings.invalid("ADMIN_NAME", "it has a slash, or is just one or two dots")
+  }
+
+  _ = account.hash_env_password("ADMIN_PASSWORD", account.PasswordRules {})
 }
 
 // No admin outranks another, so this acts on the authority of whoever started the server.

@@ -197,7 +197,9 @@ test "a start with a used name, or with none, dismisses nobody and brings nobody
     bea = signed_in("bea")
     expect bea.delete("/people/{zed.text_at("id")}").status() == 204
     for name in ["ada", "Ada", "eno", "eve", "zed", "bea", "BEA", ""] {
-      if name == "" { start(["ADMIN_NAME=", "ADMIN_PASSWORD="]) } else { start_with_admin(name) }
+      is_stopped = try_start(name, if name == "" { "" } else { "{name} password" }) is not none
+      expect is_stopped == (name is "eno" | "eve" | "zed")
+      if is_stopped { expect try_start("", "") is none }
       expect o.editor.get("/me").status() == 401 and refusal(try_login("ada")) == "403 shut_out"
       expect office.invite(bea, "eve", "editor").status() == 201
       expect o.engraver.get("/me").text_at("role") == "engraver"
@@ -213,7 +215,8 @@ test "a start whose name or password is refused keeps the admin, and can be trie
     each(("bea", "short"), ("bea", ""), ("bea", "password"), ("bea ", "bea password"))
   with_server(() => {
     ada = signed_in("ada")
-    start(["ADMIN_NAME={name}", "ADMIN_PASSWORD={password}"])
+    expect try_start(name, password) is not none
+    expect try_start("", "") is none
     expect office.invite(ada, "zed", "editor").status() == 201
     expect standings(ada) == "ada active, zed invited"
 
@@ -407,6 +410,7 @@ fn expect_one_admin_after_faults(replay: Str = "") {
     pia = hire(ada, "pia", "proofreader")
     simulate(replay: replay, () => {
       start_with_admin("bea")
+      expect ada.get("/me").end is not :status(200)
 
       // Otherwise the start after a crash could finish a replacement that was half done.
       start(["ADMIN_NAME=", "ADMIN_PASSWORD="])

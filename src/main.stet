@@ -34,6 +34,9 @@ fn sign_in(request: http.SignInRequest) -> auth.SignIn<Text> {
 }
 
 fn main() {
+  // A start whose new admin wasn't added would leave the old one in charge.
+  claim before http.serve { accounts.add_admin returned _ }
+
   system.private_file_modes()  // so that this machine's other users can't read what it saves
   host = settings.host("HOST") else "127.0.0.1"
   port = settings.port("PORT") else 8080

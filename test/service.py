@@ -4,16 +4,45 @@ import json
 import os
 import subprocess
 import time
+from contextlib import contextmanager
 
 PASSWORD = "a long password"
 slowest = {}
 
 
-def start(admin="ada"):
-    env = dict(os.environ, ADMIN_NAME=admin, ADMIN_PASSWORD=PASSWORD)
-    server = subprocess.Popen([os.environ["PROGRAM"]], env=env, stdout=subprocess.PIPE)
+def launch(admin, password, stderr=None):
+    """A setting is text or bytes, or None to leave it unset."""
+    env = dict(os.environ, ADMIN_NAME=admin, ADMIN_PASSWORD=password)
+    env = {name: value for name, value in env.items() if value is not None}
+    return subprocess.Popen([os.environ["PROGRAM"]], env=env, stdout=subprocess.PIPE, stderr=stderr)
+
+
+def start(admin="ada", password=PASSWORD):
+    server = launch(admin, password)
     assert server.stdout.readline(), "the server didn't start"
     return server
+
+
+@contextmanager
+def serving(admin, password=PASSWORD):
+    server = start(admin, password)
+    try:
+        yield
+    finally:
+        server.kill()
+        server.wait()
+
+
+def refused_start(admin, password=PASSWORD):
+    """Returns the message of a start that has to stop."""
+    server = launch(admin, password, stderr=subprocess.PIPE)
+    try:
+        assert not server.stdout.readline(), f"the server started with {admin!a}"
+        log = server.communicate()[1]
+    finally:
+        server.kill()
+    assert server.returncode == 2 and not (password and os.fsencode(password) in log)
+    return log.decode().splitlines()[-1]
 
 
 def call(token, method, path, body=None, refused=None):

@@ -6,9 +6,8 @@ and a score that ada released without naming a revision. Everyone's password is 
 """
 import os
 import tarfile
-from contextlib import contextmanager
 
-from service import PASSWORD, call, log_in, read_all, start
+from service import PASSWORD, call, log_in, read_all, serving
 
 # What that build showed.
 CREATED = {"revision": 1, "by": "ada", "at": "2027-01-06T11:15:12.124Z"}
@@ -31,16 +30,6 @@ HISTORY = [
     dict(RELEASED, change={"type": "released"}, canceled_agreements=[]),
 ]
 ZED = {"name": "zed", "role": "editor"}
-
-
-@contextmanager
-def serving(admin):
-    server = start(admin)
-    try:
-        yield
-    finally:
-        server.kill()
-        server.wait()
 
 
 def check_score(editor):

@@ -1,3 +1,5 @@
+import codec
+import system
 import tasks
 import server/scenarios {
   TestClient, anonymous, as_user, checkpoint, kill, power_loss, program_is_running, send_sigterm,
@@ -273,12 +275,14 @@ fn log_in_as(name: Str, password: Str) -> scenarios.Reply {
 // What has to hold of any start with a name that no admin has had, when `ada` is in charge. Either
 // it stops and changes nobody, or these very settings log in as the only admin. Returns what it
 // logged if it stopped.
-fn expect_replaced_or_stopped(ada: TestClient, name: Str, password: Str) -> Text? {
+fn expect_replaced_or_stopped(ada: TestClient, name: [u8], password: [u8]) -> Text? {
   before = standings(ada)
-  message = try_start(name, password)
+  message = try_start(system.decode_file_name(name), system.decode_file_name(password))
   if message is none {
-    successor = as_user("successor").with_login(log_in_as(name, password))
-    expect successor.get("/me").text_at("name") == name
+    typed_name = name.utf8() else panic("it serves, but a login can't send that name")
+    typed_password = password.utf8() else panic("it serves, but a login can't send that password")
+    successor = as_user("successor").with_login(log_in_as(typed_name, typed_password))
+    expect successor.get("/me").text_at("name") == typed_name
     expect office.invite(successor, "zed", "editor").status() == 201
     expect ada.get("/me").status() == 401
   } else {
@@ -351,6 +355,52 @@ test "whatever its password is, a start replaces the admin, or stops and blames 
       expect not text.contains(password)
     }
   })
+}
+
+// In hex: Latin-1, a character that's cut short, an overlong one, a surrogate, one past the end of
+// Unicode, U+FFFD, and the characters at each end of those that Stet uses for bad bytes.
+const odd_bytes: List<Text> = [
+  "80",
+  "e9",
+  "ff",
+  "e282",
+  "c1a1",
+  "eda080",
+  "f4908080",
+  "efbfbd",
+  "f48fb9bf",
+  "f48fba80",
+  "f48fbbbf",
+  "f48fbc80",
+]
+
+fn expect_any_bytes_are_safe(bytes: [u8], in_password: Bool) {
+  (setting, odd) =
+    (if in_password { "ADMIN_PASSWORD" } else { "ADMIN_NAME" }, concat(["José van ", bytes]))
+  with_everyone(ada => {
+    message = if in_password {
+      expect_replaced_or_stopped(ada, "cyd", odd)
+    } else {
+      expect_replaced_or_stopped(ada, odd, "a long password")
+    }
+
+    if message is some(text) { expect text.contains(setting) }
+    if odd.utf8() is none { expect message?.contains("UTF-8") == true }
+  })
+}
+
+test "an admin is replaced only by one who can log in with the bytes that were set" {
+  expect_any_bytes_are_safe(
+    codec.from_hex(each(odd_bytes)) else panic("it's hex"),
+    each(false, true),
+  )
+}
+
+// An environment variable can't hold a 0.
+type SettingByte = u8 where it != 0
+
+test "the same goes for any other bytes" (bytes: List<SettingByte>, in_password: Bool) {
+  expect_any_bytes_are_safe(bytes.map(byte => u8(byte)), in_password)
 }
 
 test "a start that can't save its new admin stops" {

@@ -26,6 +26,7 @@ None.
 12. Extending a correction changes neither its text, nor its bars, nor the status of a staff that it
     had.
 13. A start that's given a new admin's name never serves with an earlier admin in charge.
+14. An admin is only replaced by one who can log in with the name and password that were set.
 
 ## Other rules
 - Every staff has to be in a part, and parts may share a staff. A score's title, staves and parts
@@ -63,6 +64,8 @@ None.
   admins keeps both until the next is added.
 - A start that stops exits with 2 if a setting is wrong, and with 1 if the admin couldn't be saved.
   If both settings are wrong, it names `ADMIN_NAME`. A name of only spaces is wrong, and not empty.
+- An earlier build could add an admin with a garbled name. The setting that did so counts as that
+  admin's name, even if it isn't UTF-8, so it still serves. So does the garbled name itself.
 - `ADMIN_PASSWORD` is only an admin's first password, so changing the setting doesn't reset it.
 - A token lasts 30 days, and each person can have 20. A password needs at least 8 characters.
 - A name is never used again. Someone who forgets their password or changes jobs is dismissed, and

@@ -20,6 +20,9 @@ nobody here has had, even in an invitation:
 Before it serves a request, that adds bea and dismisses every earlier admin for good. Their work
 stands under their names. No request can dismiss an admin.
 
+Both settings have to be UTF-8. The name has up to 64 bytes, with no slash, nothing invisible, no
+space at either end and no character from U+10FE80 to U+10FEFF.
+
 If bea can't be added, the server doesn't start. It exits with a nonzero status, and says which
 setting is wrong and why, or that it couldn't save her. Nobody is added or dismissed, so mend that
 and start it again. A first start works the same way. If the disk failed as she was being saved, the
@@ -212,8 +215,8 @@ Three things are proved of accounts:
   correction's `text` and `deleted_bars`, the filters, and that a part counts a correction once.
 - That older data opens as it was.
 - The rest of accounts. That includes that a start dismisses the earlier admins in the change that
-  adds the new one, that it fails if it can't, that a replaced admin stays out, and that a start
-  always leaves a working one.
+  adds the new one, that it fails if it can't, that the new one can log in by their settings, that a
+  replaced admin stays out, and that a start always leaves a working one.
 - Behavior under races, crashes and disk faults.
 
 src/paper.tests compares the server with a pencil-and-paper model. Six people work on two scores,
@@ -223,4 +226,5 @@ test/largest.py runs the largest score through the built program. slow/worn.py, 
 hand, checks that requests stay quick after 130,000 edits to a score's bars. test/upgrade.py starts
 the built program on data from an earlier build, with two admins and a released score,
 test/upgrade_staves.py on data from when a correction had just one staff, and test/upgrade_extend.py
-on data from before one could be extended.
+on data from before one could be extended. test/admin_name.py starts it with a name that isn't
+UTF-8, on new data and on data where such a name had already been added.

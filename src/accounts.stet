@@ -3,6 +3,7 @@
 import error
 import json { Json }
 import settings
+import system
 import server/account
 import server/auth
 import server/http { Anyone, Created, NoLimit, Reply, Request, Response, SignedIn, Staff }
@@ -36,6 +37,11 @@ pub fn add_routes(edit router: http.Router<Text>) {
 // neither does. If neither does, this fails, and the server mustn't start.
 pub fn add_admin() {
   name = settings.text("ADMIN_NAME") else ""
+
+  // An earlier build could add an admin with a garbled name. If that's what was set, the library
+  // would garble it again, and take it for a new one.
+  if name.exact_bytes().utf8() is some(typed) and typed != name and is_admin(typed) { return }
+
   is_new = not name.is_empty() and not is_admin(name)
   if is_new { check_new_admin(name) }
   members.add_admin_from_env_with(
@@ -58,8 +64,16 @@ pub fn add_admin() {
 // Whether they've been dismissed or not. This compares names as a login does.
 fn is_admin(name: Str) -> Bool { database.members().by_name(name)?.role == admin_rank }
 
-// Says which setting the library would refuse and why, since it doesn't tell its caller.
-fn check_new_admin(name: Str) {
+// Fails unless these settings could be added and then log in. It says which is wrong and why, which
+// the library doesn't tell its caller.
+fn check_new_admin(name: system.Setting) {
+  // A setting's text has private-use characters in place of bytes that aren't UTF-8, and in place
+  // of those same characters. The library would save that text, which isn't what a login sends.
+  typed = name.exact_bytes().utf8() else fail settings.invalid("ADMIN_NAME", "it isn't UTF-8")
+  if typed != name {
+    fail settings.invalid("ADMIN_NAME", "it has a private-use character that a setting can't hold")
+  }
+
   if database.members().by_name(name) is not none {
     fail settings.invalid(
       "ADMIN_NAME",
@@ -79,6 +93,8 @@ fn check_new_admin(name: Str) {
     fail settings.invalid("ADMIN_NAME", "it has a slash, or is just one or two dots")
   }
 
+  // The first fails if it isn't UTF-8, which the second would blame on a control character.
+  _ = settings.parsed("ADMIN_PASSWORD", _ => some(true), "UTF-8")
   _ = account.hash_env_password("ADMIN_PASSWORD", account.PasswordRules {})
 }
 

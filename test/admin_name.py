@@ -1,5 +1,11 @@
 #!/usr/bin/env python3
-"""Starts the built server with settings whose exact bytes matter."""
+"""Starts the built server with settings whose exact bytes matter.
+
+The build of commit 127696e wrote garbled_admin.tar.xz. There a start with LATIN_1 replaced ada.
+"""
+import os
+import tarfile
+
 from service import call, hire, log_in, refused_start, serving
 
 LATIN_1 = b"Jos\xe9"
@@ -28,3 +34,14 @@ with serving(None, password=None):
 with serving("José"):
     call(ada, "GET", "/me", refused=401)
     assert standings(log_in("José"))["ada"] == "dismissed"
+
+# The settings that added a garbled admin still serve, and so does the name that they log in by.
+with tarfile.open(os.path.join(os.path.dirname(__file__), "garbled_admin.tar.xz")) as archive:
+    archive.extractall("garbled")
+os.environ["DATA"] = "garbled"
+for name in [LATIN_1, GARBLED]:
+    with serving(name):
+        assert standings(log_in(GARBLED)) == {"ada": "dismissed", GARBLED: "active"}
+
+with serving("José"):
+    assert standings(log_in("José")) == {"ada": "dismissed", GARBLED: "dismissed", "José": "active"}

@@ -42,7 +42,7 @@ def refused_start(admin, password=PASSWORD):
     finally:
         server.kill()
     assert server.returncode == 2 and not (password and os.fsencode(password) in log)
-    return log.decode().splitlines()[-1]
+    return next(line for line in log.decode().splitlines() if line.startswith("error:"))
 
 
 def call(token, method, path, body=None, refused=None):

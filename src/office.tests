@@ -27,6 +27,10 @@ pub fn hire(admin: TestClient, name: Str, role: Str) -> TestClient {
   signed_in(name)
 }
 
+pub fn dismiss(admin: TestClient, person: TestClient) {
+  expect admin.delete("/people/{person.get("/me").text_at("id")}").status() == 204
+}
+
 // Ten bars. The two flutes share staff 1, and the piano has staves 2 and 3.
 pub const trio =
   `{"title":"Trio","bars":10,"staves":["Flutes","Piano, right hand","Piano, left hand"],`
@@ -41,6 +45,10 @@ pub const quartet =
   `{"title":"Quartet","bars":32,"staves":["Flute","Oboe","Right hand","Left hand"],`
     + `"parts":[{"name":"Flute","staves":[1]},{"name":"Oboe","staves":[2]},`
     + `{"name":"Piano","staves":[3,4]},{"name":"Winds","staves":[1,2]}]}`
+
+pub const duet =
+  `{"title":"Duet","bars":8,"staves":["Flute","Oboe"],`
+    + `"parts":[{"name":"Flute","staves":[1]},{"name":"Oboe","staves":[2]}]}`
 
 // One person in each role, and the path of a new score.
 pub data Office { editor: TestClient, proofreader: TestClient, engraver: TestClient, score: Text }

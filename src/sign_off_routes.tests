@@ -1,6 +1,6 @@
 import tasks
-import server/scenarios
-import ./office { air, bar_edit, finding, refusal, seen, trio, with_office }
+import server/scenarios { Reply, kill, start }
+import ./office { air, bar_edit, dismiss, duet, finding, hire, refusal, seen, trio, with_office }
 
 with scenarios
 
@@ -195,5 +195,48 @@ test "when a release races a deletion and a new agreement, only the bars that we
       expect refusal(replies[2]) == "409 stale"
       expect shown.int_at("bars") == 24 and shown.json_at("released") == "null"
     }
+  })
+}
+
+fn has_mark(shown: Reply, part: Int) -> Bool {
+  shown.json_at("parts.{part - 1}.agreed").contains("by_dismissed")
+}
+
+test "an agreement is marked once its proofreader is dismissed, and can be undone" {
+  with_office(duet, o => {
+    tim = hire(o.editor, "tim", "proofreader")
+    path = o.raise(1, 4, 6)
+    _ = o.step(path, "resolve")
+    expect tim.post("{path}/close", seen(3)).status() == 200
+    expect tim.post("{o.score}/parts/1/agree", seen(4)).status() == 200
+    expect not has_mark(o.agree(2), 1)
+    dismiss(o.editor, tim)
+
+    shown = o.editor.get(o.score)
+    expect shown.int_at("revision") == 6 and shown.text_at("parts.0.agreed.by") == "tim"
+    expect has_mark(shown, 1) and not has_mark(shown, 2)
+    expect shown.json_at("parts.0.agreed.by_dismissed") == "true"
+    history = o.editor.get("{o.score}/history")
+    expect history.int_at("items.size") == 6 and not history.contains("by_dismissed")
+    kill()
+    start([])
+    expect o.editor.get(o.score).body == shown.body
+
+    expect o.step(path, "reopen").int_at("revision") == 7 and o.agreed() == [2]
+  })
+}
+
+test "a marked agreement still counts, and a released score has no marks" {
+  with_office(duet, o => {
+    tim = hire(o.editor, "tim", "proofreader")
+    expect tim.post("{o.score}/parts/1/agree", seen(1)).status() == 200
+    dismiss(o.editor, tim)
+    agreed = o.agree(2)
+    expect has_mark(agreed, 1) and not has_mark(agreed, 2)
+
+    printed = o.release()
+    expect printed.int_at("revision") == 4 and not printed.contains("by_dismissed")
+    dismiss(o.editor, o.proofreader)
+    expect o.editor.get(o.score).body == printed.body
   })
 }

@@ -4,7 +4,8 @@ import json
 import random
 import server/scenarios { Reply, TestClient, kill, start }
 import ./office {
-  bar_edit, finding, finding_on, hire, refusal, seen, seen_on, signed_in, trio, with_server,
+  bar_edit, dismiss, finding, finding_on, hire, refusal, seen, seen_on, signed_in, trio,
+  with_server,
 }
 
 // There are two people in each role, so that work can't be put down to the wrong one unnoticed.
@@ -64,14 +65,29 @@ data Touched {
 }
 
 // One revision. The first has no job, since it created the score.
-data Entry { who: Who, job: Job? = none, touched: Touched = Touched {}, canceled: List<Int> = [] }
+data Entry {
+  who: Who,
+  name: Text,
+  job: Job? = none,
+  touched: Touched = Touched {},
+  canceled: List<Int> = [],
+}
 
 data Paper {
   bars: List<List<Int>> = List.filled_by(10, _ => List<Int>()),  // the marks on each
   marks: List<Mark> = [],
   agreed_in: Map<Int, Int> = Map(),  // a revision, by part
   released_in: Int? = none,
-  log: List<Entry> = [Entry { who: :ed }],
+  log: List<Entry> = [Entry { who: :ed, name: "ed" }],
+  successors: Map<Who, Text> = Map(),  // who has each desk now, if its first holder was dismissed
+}
+
+fn Paper.name_of(self, who: Who) -> Text { @successors.get(who) else who.name }
+
+// Whether the editor should be warned of the agreement that was made in this revision.
+fn Paper.is_suspect(self, revision: Int) -> Bool {
+  entry = @log[revision - 1]
+  @released_in is none and entry.name != @name_of(entry.who)
 }
 
 data Refused { reason: Text }
@@ -170,7 +186,7 @@ fn Paper.attempt(edit self, order: Order) -> Text {
   touched = @do_job(order.job, order.seen) catch refused { return refused.reason }
   canceled = touched.parts.filter(part => @agreed_in.has(part))
   @agreed_in.retain((part, _) => not canceled.has(part))
-  @log.push(Entry { who: order.who, job: order.job, touched, canceled })
+  @log.push(Entry { who: order.who, name: @name_of(order.who), job: order.job, touched, canceled })
   if order.job is :raise(_, _, _) { "201" } else { "200" }
 }
 
@@ -288,7 +304,7 @@ fn session(seed: Int) -> List<Order> {
 fn Paper.expect_stamp(self, shown: Reply, path: Str, revision: Int?) {
   if revision is some(number) {
     expect shown.int_at("{path}.revision") == number
-    expect shown.text_at("{path}.by") == @log[number - 1].who.name
+    expect shown.text_at("{path}.by") == @log[number - 1].name
   } else {
     expect shown.json_at(path) == "null"
   }
@@ -304,8 +320,19 @@ fn Mark.expect_statuses(self, shown: Reply, path: Str) {
   expect shown.json_at("{path}.staves") == "[{entries.join(",")}]"
 }
 
+// For any reply that shows a score.
+fn Paper.expect_warnings(self, shown: Reply) {
+  suspect = @agreed_in.keys().filter(part => @is_suspect(@agreed_in[part]))
+  for part in suspect {
+    expect shown.json_at("parts.{part - 1}.agreed.by_dismissed") == "true"
+  }
+
+  expect shown.body.count("by_dismissed") == suspect.size
+}
+
 fn expect_alike(reader: TestClient, remote: Remote, paper: Paper) {
   shown = reader.get(remote.path)
+  paper.expect_warnings(shown)
   expect shown.int_at("bars") == paper.bars.size and shown.int_at("revision") == paper.log.size
   paper.expect_stamp(shown, "released", paper.released_in)
   for part in 1..=3 {
@@ -441,8 +468,9 @@ test "the server agrees with pencil and paper" with scenarios {
   orders = session(each(0..seeds))
   with_server(() => {
     admin = signed_in("ada")
-    clients = Who.all.map(who => if who == :ada { admin } else { hire(admin, who.name, who.role) })
-    var papers = two_papers()
+    var clients =
+      Who.all.map(who => if who == :ada { admin } else { hire(admin, who.name, who.role) })
+    var papers = two_papers(), warnings = 0
     var remotes = papers.map(_ => Remote {
       path: "/scores/{clients[Int(Who.ed)].post("/scores", trio).text_at("id")}",
     })
@@ -452,12 +480,29 @@ test "the server agrees with pencil and paper" with scenarios {
       outcome = if reply.status() < 300 { "{reply.status()}" } else { refusal(reply) }
       expect outcome == papers[order.score].attempt(order)
       if reply.status() == 201 { remotes[order.score].ids.push(reply.text_at("id")) }
+      if reply.status() == 200
+          and order.job is :insert(_, _) | :delete(_, _) | :agree(_) | :release {
+        papers[order.score].expect_warnings(reply)
+      }
+
+      // Everyone but the admin is dismissed in turn, and someone new takes their desk.
+      if number % 8 == 7 {
+        (who, name) = (Who.all[1 + (number / 8) % 5], "new{number}")
+        dismiss(admin, clients[Int(who)])
+        clients[Int(who)] = hire(admin, name, who.role)
+        for edit paper in papers { paper.successors[who] = name }
+      }
+
       for at, paper in papers { expect_alike(admin, remotes[at], paper) }
+      warnings += papers.sum(
+        paper => paper.agreed_in.count((_, revision) => paper.is_suspect(revision))
+      )
       if number % 50 == 49 {
         expect_filters(admin, remotes[order.score], papers[order.score])
       }
     }
 
+    expect warnings > 0
     kill()
     start([])
     for at, paper in papers {

@@ -58,6 +58,8 @@ None.
 - An invitation works once, within a week. Inviting the same name to the same role replaces it.
 - Dismissing someone ends their sessions for good. Their work stands, and a dismissed proofreader's
   agreements still count. No request can dismiss an admin.
+- A retry with an `Idempotency-Key` gets the first reply as it was, so it has no `by_dismissed` for a
+  dismissal that came later.
 - A start that adds a new admin dismisses every earlier one. Both happen or neither does, before any
   request is served. The people whom they invited stay as they are, whether or not they've joined.
 - A start that adds no admin dismisses nobody and brings nobody back. So data that already has two

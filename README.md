@@ -36,6 +36,17 @@ After a theft, look through the rest of `/people` too. Everyone whom the old adm
 whether or not they've joined, so dismiss anyone whom the thief may have invited. That includes a
 colleague who hadn't joined by then, since the thief could have made a new code for their name.
 
+Their work still counts, so before any release, read each unreleased score's history for what they
+and the old admin did. An agreement by someone who has been dismissed has `"by_dismissed":true`, but
+closes and bar edits aren't marked, and neither is anything else.
+- **To undo a close,** have a proofreader reopen the correction. That also cancels agreement on the
+  parts that have a reopened staff.
+- **To cancel an agreement,** have a proofreader reopen a correction on one of the part's staves, or
+  raise one there, such as "Proofread this part again". Once it's resolved and closed, the part can
+  be agreed afresh.
+- **To undo a bar edit,** have an engraver make the opposite one. That cancels every agreement. Bars
+  that are put back inherit no corrections, so raise again any that lost their bars.
+
 ## A first session
     api=127.0.0.1:8080
     field() { python3 -c "import json, sys; print(json.load(sys.stdin)['$1'])"; }
@@ -132,7 +143,10 @@ everything. Bars, staves and parts are numbered from 1.
   rest. With none left, it still has to be resolved and closed. `original_bars` says where it began.
 - **Agreement.** A part can be agreed once every correction is closed on the part's own staves. Its
   `unclosed_corrections` counts each of the others once. Raising, adding or reopening a staff
-  cancels agreement on the parts that have it, and editing bars cancels it on all.
+  cancels agreement on the parts that have it, and editing bars cancels it on all. Until the score
+  is released, a part's `agreed` also has `"by_dismissed":true` if the account that agreed it has
+  been dismissed. Otherwise that field is left out. The agreement still counts, and a dismissal makes
+  no revision or event.
 - **Filters.** A correction is listed if a single staff of it passes all the filters given, where
   `?status=` goes by that staff's status. So `?part=3&status=resolved` is what to check in part 3.
 - **History** has an event for each revision, oldest first: who did what and when, in the bar
@@ -212,7 +226,8 @@ Three things are proved of accounts:
   its own role. That includes which bodies are well formed, and so the limits under "Sizes".
 - Which status and code a refusal has.
 - Everything else that replies, lists and pages of history show. That includes people's names, a
-  correction's `text` and `deleted_bars`, the filters, and that a part counts a correction once.
+  correction's `text` and `deleted_bars`, `by_dismissed`, the filters, and that a part counts a
+  correction once.
 - That older data opens as it was.
 - The rest of accounts. That includes that a start dismisses the earlier admins in the change that
   adds the new one, that it fails if it can't, that the new one can log in by their settings, that a
@@ -220,11 +235,13 @@ Three things are proved of accounts:
 - Behavior under races, crashes and disk faults.
 
 src/paper.tests compares the server with a pencil-and-paper model. Six people work on two scores,
-often from outdated revisions, and it checks each exact refusal, both scores after every request,
-and every history after a restart. src/state.tests breaks each of the checked rules on purpose, and
-test/largest.py runs the largest score through the built program. slow/worn.py, which is run by
-hand, checks that requests stay quick after 130,000 edits to a score's bars. test/upgrade.py starts
-the built program on data from an earlier build, with two admins and a released score,
-test/upgrade_staves.py on data from when a correction had just one staff, and test/upgrade_extend.py
-on data from before one could be extended. test/admin_name.py starts it with a name that isn't
-UTF-8, on new data and on data where such a name had already been added.
+often from outdated revisions, and are dismissed and replaced as they go. It checks each exact
+refusal, both scores after every request, and every history after a restart.
+
+src/state.tests breaks each of the checked rules on purpose, and test/largest.py runs the largest
+score through the built program. slow/worn.py, which is run by hand, checks that requests stay quick
+after 130,000 edits to a score's bars. test/upgrade.py starts the built program on data from an
+earlier build, with two admins and a released score, test/upgrade_staves.py on data from when a
+correction had just one staff, and test/upgrade_extend.py on data from before one could be extended.
+test/admin_name.py starts it with a name that isn't UTF-8, on new data and on data where such a name
+had already been added.

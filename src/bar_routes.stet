@@ -42,7 +42,7 @@ fn edit_bars(
   database.write(request, caller, (state, tx) => {
     access.permit(state, tx, :edit_bars)
     change_bars(edit state, tx, id, kind, wanted)
-    http.json_of(200, views.score_view(state, id))
+    http.json_of(200, views.score_view(state, tx.members, id))
   })
 }
 

@@ -46,9 +46,8 @@ pub const quartet =
     + `"parts":[{"name":"Flute","staves":[1]},{"name":"Oboe","staves":[2]},`
     + `{"name":"Piano","staves":[3,4]},{"name":"Winds","staves":[1,2]}]}`
 
-pub const duet =
-  `{"title":"Duet","bars":8,"staves":["Flute","Oboe"],`
-    + `"parts":[{"name":"Flute","staves":[1]},{"name":"Oboe","staves":[2]}]}`
+pub const duet = `{"title":"Duet","bars":8,"staves":["Flute","Oboe"],`
+  + `"parts":[{"name":"Flute","staves":[1]},{"name":"Oboe","staves":[2]}]}`
 
 // One person in each role, and the path of a new score.
 pub data Office { editor: TestClient, proofreader: TestClient, engraver: TestClient, score: Text }

@@ -485,9 +485,10 @@ test "the server agrees with pencil and paper" with scenarios {
         papers[order.score].expect_warnings(reply)
       }
 
-      // Everyone but the admin is dismissed in turn, and someone new takes their desk.
-      if number % 8 == 7 {
-        (who, name) = (Who.all[1 + (number / 8) % 5], "new{number}")
+      // Some senders are dismissed, including all who agree part 2, and someone new takes their
+      // desk.
+      if order.who != :ada and (number % 8 == 7 or order.job is :agree(2)) {
+        (who, name) = (order.who, "new{number}")
         dismiss(admin, clients[Int(who)])
         clients[Int(who)] = hire(admin, name, who.role)
         for edit paper in papers { paper.successors[who] = name }

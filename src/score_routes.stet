@@ -28,7 +28,7 @@ fn create(caller: SignedIn<Text>, request: Request, new: NewScore) -> Response {
     access.permit(state, tx, :create_score)
     id = tx.new_id()
     create_score(edit state, tx, id, new)
-    Created(views.score_view(state, id)).respond()
+    Created(views.score_view(state, tx.members, id)).respond()
   })
 }
 
@@ -63,7 +63,8 @@ fn create_score(edit state: State, tx: Tx, id: Str, new: NewScore) {
 }
 
 fn show(_: SignedIn<Text>, request: Request, id: Str) -> ScoreView {
-  database.read(request, state => views.score_view(state, id))
+  accounts = database.members()
+  database.read(request, state => views.score_view(state, accounts, id))
 }
 
 data Summary is Json { id: Text, title: Text, is_released: Bool }

@@ -28,7 +28,7 @@ fn agree(
   database.write(request, caller, (state, tx) => {
     access.permit(state, tx, :agree)
     agree_part(edit state, tx, id, number, seen)
-    http.json_of(200, views.score_view(state, id))
+    http.json_of(200, views.score_view(state, tx.members, id))
   })
 }
 
@@ -70,7 +70,7 @@ fn release(caller: SignedIn<Text>, request: Request, id: Str, seen: Seen) -> Res
   database.write(request, caller, (state, tx) => {
     access.permit(state, tx, :release)
     release_score(edit state, tx, id, seen)
-    http.json_of(200, views.score_view(state, id))
+    http.json_of(200, views.score_view(state, tx.members, id))
   })
 }
 

@@ -2,6 +2,7 @@
 // changing the API.
 import json { Json }
 import server/http
+import server/members { Members }
 import ./bars { Bars }
 import ./correction { Correction, Status }
 import ./history { Change, Event, Stamp }
@@ -15,6 +16,17 @@ fn stamp_view(state: State, stamp: Stamp) -> StampView {
   StampView { revision: stamp.revision, by: state.person(stamp.by).name, at: stamp.at }
 }
 
+data AgreementView { revision: Int, by: Text, at: Moment, by_dismissed: Bool = false }
+AgreementView is Json { omits_defaults = true }
+
+// A dismissed proofreader's agreement counts, but they may have been a thief. So it's marked for as
+// long as the editor can still do something about it.
+fn agreement_view(state: State, accounts: Members, score: Score, stamp: Stamp) -> AgreementView {
+  StampView { revision, by, at } = stamp_view(state, stamp)
+  by_dismissed = score.released is none and accounts.get(stamp.by)?.disabled == true
+  AgreementView { revision, by, at, by_dismissed }
+}
+
 data StaffView { number: Int, name: Text }
 
 data PartView {
@@ -22,7 +34,7 @@ data PartView {
   name: Text,
   staves: List<Int>,
   unclosed_corrections: Int,
-  agreed: StampView?,
+  agreed: AgreementView?,
 }
 
 PartView is Json { writes_null = true }
@@ -39,7 +51,7 @@ pub data ScoreView {
 
 pub ScoreView is Json { writes_null = true }
 
-pub fn score_view(state: State, id: Str) -> ScoreView {
+pub fn score_view(state: State, accounts: Members, id: Str) -> ScoreView {
   score = state.score(id)
   unclosed = state.unclosed_by_part(id, score.parts)
   var staves = List<StaffView>(), parts = List<PartView>()
@@ -50,7 +62,7 @@ pub fn score_view(state: State, id: Str) -> ScoreView {
       name: part.name,
       staves: part.staves.map(staff => Int(staff)),
       unclosed_corrections: unclosed[at],
-      agreed: part.agreement.map(stamp => stamp_view(state, stamp)),
+      agreed: part.agreement.map(stamp => agreement_view(state, accounts, score, stamp)),
     })
   }
 

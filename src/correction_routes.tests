@@ -1,7 +1,7 @@
 import tasks
-import server/scenarios { kill, start }
+import server/scenarios { anonymous, kill, start }
 import ./office {
-  bar_edit, finding, finding_on, hire, quartet, refusal, seen, seen_on, trio, with_office,
+  bar_edit, duet, finding, finding_on, hire, quartet, refusal, seen, seen_on, trio, with_office,
 }
 
 with scenarios
@@ -49,6 +49,31 @@ test "corrections are listed by score, part and staff" {
     other = "/scores/{o.editor.post("/scores", trio).text_at("id")}"
     expect o.editor.get("{other}/corrections").int_at("items.size") == 0
     expect o.editor.get(o.raise(1, 1, 1).replace(o.score, other)).status() == 404
+  })
+}
+
+test "a list refuses a misspelled filter, and names it" {
+  with_office(duet, o => {
+    path = o.raise(1, 4, 6)
+    list = "{o.score}/corrections"
+    for (target, field) in [
+      ("{list}?staves=2", "staves"),
+      ("{list}?staff=1&bar=1", "bar"),
+      ("{list}?Part=2", "Part"),
+      ("{list}?x", "x"),
+      ("/scores?status=released", "status"),
+      ("{o.score}/history?part=2", "part"),
+      ("{path}/history?staff=1", "staff"),
+    ] {
+      reply = o.editor.get(target)
+      expect reply.status() == 400
+      expect reply.text_at("error") == "unknown_name" and reply.text_at("field") == field
+      expect anonymous().get(target).status() == 401
+    }
+
+    expect o.editor.get("{list}?staff=2").int_at("items.size") == 0
+    listed = o.editor.get("{list}?part=1&status=open&status=resolved&from=&limit=5")
+    expect listed.int_at("items.size") == 1 and path.ends_with(listed.text_at("items.0.id"))
   })
 }
 

@@ -3,9 +3,9 @@ import json
 import tasks
 import server/access_test { Customer }
 import server/request_search
-import server/scenarios { Reply, as_user }
+import server/scenarios { Reply, anonymous, as_user, served_routes }
 import ./office {
-  Office, bar_edit, finding, hire, seen_on, signed_in, trio, with_office, with_server,
+  Office, bar_edit, finding, hire, refusal, seen_on, signed_in, trio, with_office, with_server,
 }
 
 with scenarios
@@ -58,6 +58,61 @@ test "no sequence of requests breaks a rule" (seed: request_search.Seed) {
   set_time_limit(5m)
   request_search.run(with_server, seed, set_up_team)
 }
+
+// The query parameters that README.md gives a list, each with a good value.
+fn parameters_of(route: Str) -> Map<Text, Text> {
+  var taken: Map<Text, Text> = Map.of_pairs([("from", ""), ("limit", "5")])
+  if route == "/scores/:id/corrections" {
+    for (name, value) in [("part", "1"), ("staff", "1"), ("status", "open")] { taken[name] = value }
+  }
+
+  taken
+}
+
+// This goes by the server's own routes, so that it covers a list that's added later.
+fn expect_no_list_ignores(name: Str) {
+  with_office(o => {
+    correction = o.raise(1, 4, 6)
+    var lists = 0
+    for (method, route) in served_routes() {
+      if method != "GET" { continue }
+      path = route
+        .replace("/scores/:id/corrections/:correction_id", correction)
+        .replace("/scores/:id", o.score)
+      plain = o.editor.get(path)
+      expect plain.status() == 200
+      sent = name.percent_encode()
+      if not plain.body.starts_with(`{"items":`) {
+        expect o.editor.get("{path}?{sent}=1").body == plain.body
+        continue
+      }
+
+      lists += 1
+      if parameters_of(route).get(name) is some(value) {
+        expect o.editor.get("{path}?{sent}={value}&").body == plain.body
+        continue
+      }
+
+      for query in [sent, "{sent}=", "limit=5&{sent}=1", "{sent}=1&from=", "limit=0&{sent}=1"] {
+        if query == "" { continue }
+        reply = o.editor.get("{path}?{query}")
+        expect refusal(reply) == "400 unknown_name"
+        if name != "" { expect reply.text_at("field") == name }
+        expect anonymous().get("{path}?{query}").status() == 401
+      }
+    }
+
+    expect lists >= 4
+  })
+}
+
+test "every list refuses the query parameters that it doesn't take, and nothing else does" {
+  expect_no_list_ignores(
+    each("from", "limit", "part", "staff", "status", "id", "Limit", "limit ", "status[]", "é", "")
+  )
+}
+
+test "the same goes for a parameter of any name" (name: Text) { expect_no_list_ignores(name) }
 
 fn insert_bars(o: Office) -> Reply {
   o.engraver.with_header("idempotency-key", "bars").post("{o.score}/bars/insert", bar_edit(5, 2, 3))

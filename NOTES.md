@@ -27,6 +27,7 @@ None.
     had.
 13. A start that's given a new admin's name never serves with an earlier admin in charge.
 14. An admin is only replaced by one who can log in with the name and password that were set.
+15. A list never ignores a filter that it was sent.
 
 ## Other rules
 - Every staff has to be in a part, and parts may share a staff. A score's title, staves and parts
@@ -51,6 +52,8 @@ None.
   released score, no such correction or part, the revision that it names, and then what it asks for.
   So a step that's `stale` gets that even if it also names a staff that isn't the correction's, and so
   does an extension that names a staff which it can't add.
+- A list is refused for the first parameter that it doesn't take, before a bad value or a missing
+  score. An empty `?part=` or `?staff=` counts as left out.
 - A deletion that was saved before events kept their deleted bars outdates every correction in its
   score, for a request that names an earlier revision.
 - Each account has one role, which never changes. The admin is trusted to give each person one

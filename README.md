@@ -154,7 +154,8 @@ everything. Bars, staves and parts are numbered from 1.
   then, the event's `change` has the `staves` that were raised, were added or took the step, as in
   `{"type":"extended","correction":"…","staves":[2],"note":"Here too"}`.
 - **Lists** of scores, corrections and events have `items` and `next`. Pass `next` as `?from=` until
-  it's null. `?limit=` is up to 200.
+  it's null. `?limit=` is up to 200. A query parameter that a list doesn't take gets 400
+  `unknown_name`, with its name in `field`, even if it has no value.
 - **Errors** look like `{"error":"stale","message":"…"}`. To retry a change safely, send it with an
   `Idempotency-Key` header.
 - **Sizes.** A score has up to 10,000 bars, 200 staves and 200 parts. A title or a staff's or part's
@@ -226,8 +227,8 @@ Three things are proved of accounts:
   its own role. That includes which bodies are well formed, and so the limits under "Sizes".
 - Which status and code a refusal has.
 - Everything else that replies, lists and pages of history show. That includes people's names, a
-  correction's `text` and `deleted_bars`, `by_dismissed`, the filters, and that a part counts a
-  correction once.
+  correction's `text` and `deleted_bars`, `by_dismissed`, the filters, that a list refuses an unknown
+  one, and that a part counts a correction once.
 - That older data opens as it was.
 - The rest of accounts. That includes that a start dismisses the earlier admins in the change that
   adds the new one, that it fails if it can't, that the new one can log in by their settings, that a

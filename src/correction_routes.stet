@@ -2,7 +2,7 @@
 import bitset { BitSet }
 import error
 import json { Json }
-import server/http { Created, Reply, Request, Response, SignedIn }
+import server/http { Created, Later, Reply, Request, Response, SignedIn }
 import server/saved_state { Tx }
 import server/verbs { Verbs }
 import ./access
@@ -10,6 +10,7 @@ import ./audit
 import ./bars { BarNumber }
 import ./correction { Correction, Finding, Progress, Remark, Status, Step }
 import ./history { Change, Extension, Handling, Raising, Revision, Stamp }
+import ./query
 import ./score { PartNumber, StaffList, StaffNumber }
 import ./spans { Span }
 import ./state { database, State }
@@ -332,8 +333,9 @@ fn show_history(
   request: Request,
   id: Str,
   correction_id: Str,
-  paging: Paging,
+  sent: Later<Paging>,
 ) -> Page<EventView> {
+  paging = query.read_strict(request, sent)
   database.read(request, state => {
     _ = state.correction(id, correction_id)
     events = state.history.all_with_key(it => it.correction, correction_id)
@@ -365,7 +367,8 @@ fn Wanted.passes(self, on: Progress, in_part: BitSet?) -> Bool {
   @status.is_empty() or @status.has(on.status)
 }
 
-fn list(_: SignedIn<Text>, request: Request, id: Str, wanted: Wanted) -> Page<CorrectionView> {
+fn list(_: SignedIn<Text>, request: Request, id: Str, sent: Later<Wanted>) -> Page<CorrectionView> {
+  wanted = query.read_strict(request, sent)
   database.read(request, state => {
     score = state.score(id)
     bars = state.bars_of(id)

@@ -1,10 +1,11 @@
 // Creating scores, and looking them up.
 import json { Json }
-import server/http { Created, Reply, Request, Response, SignedIn }
+import server/http { Created, Later, Reply, Request, Response, SignedIn }
 import server/saved_state { Tx }
 import server/verbs { Verbs }
 import ./access
 import ./bars { BarCount }
+import ./query
 import ./score { max_parts, max_staves, Name, Part, Score, StaffNumber }
 import ./state { State, database }
 import ./views { EventView, Page, Paging, ScoreView }
@@ -69,7 +70,8 @@ fn show(_: SignedIn<Text>, request: Request, id: Str) -> ScoreView {
 
 data Summary is Json { id: Text, title: Text, is_released: Bool }
 
-fn list(_: SignedIn<Text>, request: Request, paging: Paging) -> Page<Summary> {
+fn list(_: SignedIn<Text>, request: Request, sent: Later<Paging>) -> Page<Summary> {
+  paging = query.read_strict(request, sent)
   database.read(request, state => {
     page = state.scores.all().page(paging.from, paging.limit, (id, score) => Summary {
       id,
@@ -81,7 +83,13 @@ fn list(_: SignedIn<Text>, request: Request, paging: Paging) -> Page<Summary> {
   })
 }
 
-fn show_history(_: SignedIn<Text>, request: Request, id: Str, paging: Paging) -> Page<EventView> {
+fn show_history(
+  _: SignedIn<Text>,
+  request: Request,
+  id: Str,
+  sent: Later<Paging>,
+) -> Page<EventView> {
+  paging = query.read_strict(request, sent)
   database.read(request, state => {
     _ = state.score(id)
     page = state.history.all().under(id).page(paging.from, paging.limit, ((_, revision), event) => {

@@ -32,6 +32,25 @@ test "a correction needs a proofreader, and a place that's in the score" {
   })
 }
 
+test "bars that are the wrong way round are refused for that" {
+  with_office(duet, o => {
+    path = "{o.score}/corrections"
+    for (first, last, reason) in [
+      (6, 4, "first_bar is after last_bar"),
+      (10, 9, "first_bar is after last_bar"),
+      (4, 9, "the score's bars run from 1 to 8"),
+    ] {
+      reply = o.proofreader.post(path, finding(1, first, last))
+      expect refusal(reply) == "400 no_such_bars" and reply.text_at("message") == reason
+    }
+
+    expect refusal(o.engraver.post(path, finding(1, 6, 4))) == "403 wrong_role"
+    expect refusal(o.proofreader.post(path, finding(1, 6, 4, 2))) == "400 no_such_revision"
+    expect refusal(o.proofreader.post(path, finding(3, 6, 4))) == "400 no_such_staff"
+    expect o.revision() == 1
+  })
+}
+
 test "corrections are listed by score, part and staff" {
   with_office(o => {
     for staff in [1, 2, 3, 3] { _ = o.raise(staff, 1, 1) }

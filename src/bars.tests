@@ -30,6 +30,21 @@ expect moved(bars => bars.delete(1, 10)) == "no_bars_left"
 expect Bars(10).pin(10, 11) fails error.Error { status: 400, .. }
 expect Bars(10).pin(5, 4) fails error.Error { status: 400, .. }
 
+test "a refusal of bars gives a reason that's true of them" {
+  numbers: List<BarNumber> = [1, 2, 3, 7, 8, 9, 10, max_bars - 1, max_bars]
+  (count, first, last) = (each(numbers), each(numbers), each(numbers))
+  _ = Bars(count).pin(first, last) catch e {
+    message = e.public_message()
+    expect e.status == 400 and e.client_code() == "no_such_bars"
+    expect (message == "first_bar is after last_bar") == (first > last)
+    if first <= last {
+      expect message == "the score's bars run from 1 to {count}" and last > count
+    }
+
+    return
+  }
+}
+
 test "new bars don't take over the anchors of the ones that they replace" {
   var bars = Bars(10)
   anchor = bars.pin(9, 10)

@@ -39,6 +39,8 @@ None.
 - A `staff` or `staves` that's null counts as left out.
 - Both `staff` and `staves`, neither, an empty list, a repeat or a number outside 1 to 200 makes a
   request malformed. It gets a plain 400, and not `no_such_staff`, before its role is looked at.
+- A correction whose `first_bar` is after its `last_bar` is told so, even if the score lacks those
+  bars. But a bar outside 1 to 10,000 makes the request malformed, and gets a plain 400.
 - An extension touches the parts that have an added staff, even if the correction was already on
   another of their staves. It cancels their agreement and outdates them, and leaves the rest alone.
 - An extension outdates a step that names an added staff, and any step that names no staves, even a

@@ -225,7 +225,7 @@ Three things are proved of accounts:
 ## What's only tested
 - Reading a request: that each URL reaches the right function with the request's values, and lets in
   its own role. That includes which bodies are well formed, and so the limits under "Sizes".
-- Which status and code a refusal has.
+- Which status, code and message a refusal has.
 - Everything else that replies, lists and pages of history show. That includes people's names, a
   correction's `text` and `deleted_bars`, `by_dismissed`, the filters, that a list refuses an unknown
   one, and that a part counts a correction once.

@@ -83,7 +83,8 @@ pub fn Bars.pin(self, first: BarNumber, last: BarNumber) -> Anchor {
     @knows(result) and every number: Int { @points_at(result, number) == (first <= number <= last) }
   }
 
-  if not (first <= last <= @count()) { fail @no_such_bars() }
+  error.check(first <= last, "first_bar is after last_bar", code: "no_such_bars")
+  if last > @count() { fail @no_such_bars() }
   Anchor { ids: spans.spans_of(@ids[first - 1..last]) }
 }
 

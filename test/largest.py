@@ -58,6 +58,10 @@ try:
         assert change(proofreader, f"{path}/close")["deleted_bars"] == BARS - 2
     for part in range(1, PARTS + 1):
         change(proofreader, f"parts/{part}/agree")
+    call(editor, "DELETE", "/people/" + call(proofreader, "GET", "/me")["id"])
+    assert all(part["agreed"]["by_dismissed"] for part in call(editor, "GET", score)["parts"])
+    long_query = "status=closed&" * 500 + "x" * 1000
+    assert call(editor, "GET", f"{score}/corrections?{long_query}", refused=400)["field"] == "x" * 1000
     assert change(editor, "release")["released"]["by"] == "ada"
     assert len(read_all(editor, f"{score}/history")) == revision
     assert len(read_all(editor, f"{score}/corrections/{ids[0]}/history")) == 3

@@ -95,7 +95,7 @@ It now has `"staves":[{"staff":1,"status":"resolved"},{"staff":2,"status":"open"
 
 ## The API
 Send the token from `/login` as `Authorization: Bearer TOKEN`. Everyone who is signed in can read
-everything. Bars, staves and parts are numbered from 1.
+everything. Bars, staves and parts are numbered from 1, and parts may share a staff.
 
 | Request | Who | Body |
 |-|-|-|
@@ -217,7 +217,7 @@ Three things are proved of accounts:
 ### Where the proofs stop
 - They trust the server library's store and sign-in.
 - They're about accounts, and not people. The admin can invite an engraver again under another name,
-  as a proofreader, or use an invitation themselves.
+  as a proofreader, or use an invitation themselves. They're trusted to give each person one account.
 - They don't rule out a panic or a timeout. A change that meets one is saved whole or not at all.
 - The proofs for every route go by the revision that an event records. That it's the one that was
   sent is proved only of today's functions, so a new route needs that claim too.

@@ -1,5 +1,6 @@
 // Checks an event against what really changed, for `State.rules`. The plain functions run before
 // each change is saved. The spec functions never run, and say what's proved to follow from them.
+// A rule's number is the one that it has in NOTES.md.
 import ./correction { Correction, Progress, Status }
 import ./history { Change, Event, Stamp }
 import ./people { Role }
@@ -205,7 +206,7 @@ pub spec fn losses_are_told(before: State, after: State) -> Bool {
   }
 }
 
-// Rule 10: whoever closes a staff is a proofreader, and it has been resolved since the revision
+// Rule 2: whoever closes a staff is a proofreader, and it has been resolved since the revision
 // that they name, or an earlier one.
 pub spec fn closes_were_checked(before: State, after: State, role: Role?) -> Bool {
   every key: (Text, Text) {
@@ -224,7 +225,7 @@ pub spec fn closes_were_checked(before: State, after: State, role: Role?) -> Boo
   }
 }
 
-// Rule 12: no work has to be done again because of an extension.
+// Rule 7: no work has to be done again because of an extension.
 pub spec fn extensions_undo_nothing(before: State, after: State) -> Bool {
   every key: (Text, Text) {
     if before.corrections.row(key) is some(earlier)

@@ -1,14 +1,12 @@
 import tasks
 import server/scenarios { anonymous, kill, start }
-import ./office {
-  bar_edit, duet, finding, finding_on, hire, quartet, refusal, seen, seen_on, trio, with_office,
-}
+import ./office { bar_edit, duet, finding, hire, quartet, refusal, seen, trio, with_office }
 
 with scenarios
 
 test "a proofreader pins a correction to a staff and a range of bars" {
   with_office(o => {
-    shown = o.engraver.get(o.raise(2, 4, 6))
+    shown = o.engraver.get(o.raise([2], 4, 6))
     expect shown.text_at("status") == "open" and shown.int_at("staff") == 2
     expect shown.json_at("staves") == `[{"staff":2,"status":"open"}]`
     expect shown.json_at("bars") == `[{"first":4,"last":6}]` and shown.int_at("deleted_bars") == 0
@@ -21,13 +19,13 @@ test "a proofreader pins a correction to a staff and a range of bars" {
 test "a correction needs a proofreader, and a place that's in the score" {
   with_office(o => {
     path = "{o.score}/corrections"
-    expect refusal(o.engraver.post(path, finding(1, 1, 1))) == "403 wrong_role"
-    expect refusal(o.editor.post(path, finding(1, 1, 1))) == "403 wrong_role"
-    expect refusal(o.proofreader.post(path, finding(4, 1, 1))) == "400 no_such_staff"
-    expect refusal(o.proofreader.post(path, finding(1, 10, 11))) == "400 no_such_bars"
-    expect refusal(o.proofreader.post(path, finding(1, 5, 4))) == "400 no_such_bars"
-    expect o.proofreader.post(path, finding(1, 0, 4)).status() == 400
-    expect o.proofreader.post("/scores/other/corrections", finding(1, 1, 1)).status() == 404
+    expect refusal(o.engraver.post(path, finding([1], 1, 1))) == "403 wrong_role"
+    expect refusal(o.editor.post(path, finding([1], 1, 1))) == "403 wrong_role"
+    expect refusal(o.proofreader.post(path, finding([4], 1, 1))) == "400 no_such_staff"
+    expect refusal(o.proofreader.post(path, finding([1], 10, 11))) == "400 no_such_bars"
+    expect refusal(o.proofreader.post(path, finding([1], 5, 4))) == "400 no_such_bars"
+    expect o.proofreader.post(path, finding([1], 0, 4)).status() == 400
+    expect o.proofreader.post("/scores/other/corrections", finding([1], 1, 1)).status() == 404
     expect o.editor.get(o.score).int_at("revision") == 1
   })
 }
@@ -40,20 +38,20 @@ test "bars that are the wrong way round are refused for that" {
       (10, 9, "first_bar is after last_bar"),
       (4, 9, "the score's bars run from 1 to 8"),
     ] {
-      reply = o.proofreader.post(path, finding(1, first, last))
+      reply = o.proofreader.post(path, finding([1], first, last))
       expect refusal(reply) == "400 no_such_bars" and reply.text_at("message") == reason
     }
 
-    expect refusal(o.engraver.post(path, finding(1, 6, 4))) == "403 wrong_role"
-    expect refusal(o.proofreader.post(path, finding(1, 6, 4, 2))) == "400 no_such_revision"
-    expect refusal(o.proofreader.post(path, finding(3, 6, 4))) == "400 no_such_staff"
+    expect refusal(o.engraver.post(path, finding([1], 6, 4))) == "403 wrong_role"
+    expect refusal(o.proofreader.post(path, finding([1], 6, 4, 2))) == "400 no_such_revision"
+    expect refusal(o.proofreader.post(path, finding([3], 6, 4))) == "400 no_such_staff"
     expect o.revision() == 1
   })
 }
 
 test "corrections are listed by score, part and staff" {
   with_office(o => {
-    for staff in [1, 2, 3, 3] { _ = o.raise(staff, 1, 1) }
+    for staff in [1, 2, 3, 3] { _ = o.raise([staff], 1, 1) }
     for (query, count) in [
       ("", 4),
       ("part=2", 1),
@@ -67,13 +65,13 @@ test "corrections are listed by score, part and staff" {
     expect o.editor.get("{o.score}/corrections?part=4").status() == 404
     other = "/scores/{o.editor.post("/scores", trio).text_at("id")}"
     expect o.editor.get("{other}/corrections").int_at("items.size") == 0
-    expect o.editor.get(o.raise(1, 1, 1).replace(o.score, other)).status() == 404
+    expect o.editor.get(o.raise([1], 1, 1).replace(o.score, other)).status() == 404
   })
 }
 
 test "a list refuses a misspelled filter, and names it" {
   with_office(duet, o => {
-    path = o.raise(1, 4, 6)
+    path = o.raise([1], 4, 6)
     list = "{o.score}/corrections"
     for (target, field) in [
       ("{list}?staves=2", "staves"),
@@ -98,7 +96,7 @@ test "a list refuses a misspelled filter, and names it" {
 
 test "a correction can't be reached through another score" {
   with_office(o => {
-    path = o.raise(1, 4, 6)
+    path = o.raise([1], 4, 6)
     other = "/scores/{o.editor.post("/scores", trio).text_at("id")}"
     astray = path.replace(o.score, other)
     expect refusal(o.engraver.post("{astray}/resolve", seen(1))) == "404 not_found"
@@ -108,7 +106,7 @@ test "a correction can't be reached through another score" {
 
 test "a correction is resolved and then closed, and can be reopened after either" {
   with_office(o => {
-    path = o.raise(1, 4, 6)
+    path = o.raise([1], 4, 6)
     for (step, outcome) in [
       ("close", "409 wrong_status"),
       ("reopen", "409 wrong_status"),
@@ -130,7 +128,7 @@ test "a correction is resolved and then closed, and can be reopened after either
 
 test "an engraver only resolves, and only an engraver does" {
   with_office(o => {
-    path = o.raise(1, 4, 6)
+    path = o.raise([1], 4, 6)
     for client in [o.proofreader, o.editor] {
       expect refusal(client.post("{path}/resolve", seen(2))) == "403 wrong_role"
     }
@@ -149,7 +147,7 @@ test "an engraver only resolves, and only an engraver does" {
 
 test "nobody closes a second fix on the strength of the first" {
   with_office(o => {
-    path = o.raise(1, 4, 6)
+    path = o.raise([1], 4, 6)
     first_fix = o.step(path, "resolve").int_at("revision")
     for step in ["reopen", "resolve"] { _ = o.step(path, step) }
     expect refusal(o.proofreader.post("{path}/close", seen(first_fix))) == "409 stale"
@@ -158,7 +156,7 @@ test "nobody closes a second fix on the strength of the first" {
 
 test "nobody closes a correction whose bars were deleted after they looked" {
   with_office(o => {
-    path = o.raise(1, 4, 6)
+    path = o.raise([1], 4, 6)
     expect o.step(path, "resolve").int_at("revision") == 3
     (at, count) = each((4, 3), (3, 2), (5, 1), (6, 5))
     expect o.edit_bars("delete", at, count).int_at("revision") == 4
@@ -169,7 +167,7 @@ test "nobody closes a correction whose bars were deleted after they looked" {
 
 test "a correction that only moves, or loses bars before they look, doesn't outdate a step" {
   with_office(o => {
-    path = o.raise(1, 4, 7)
+    path = o.raise([1], 4, 7)
     _ = o.step(path, "resolve")
     looked = o.edit_bars("delete", 7, 1).int_at("revision")
     for (kind, at) in [("delete", 7), ("delete", 3), ("insert", 4), ("delete", 4)] {
@@ -182,7 +180,7 @@ test "a correction that only moves, or loses bars before they look, doesn't outd
 
 test "a close that races the deletion of its bars comes first, or is refused" {
   with_office(o => {
-    path = o.raise(1, 4, 6)
+    path = o.raise([1], 4, 6)
     _ = o.step(path, "resolve")
     replies = simulate(only: [], () => tasks.map_index(2, i => if i == 0 {
       o.proofreader.post("{path}/close", seen(3))
@@ -201,7 +199,7 @@ test "a close that races the deletion of its bars comes first, or is refused" {
 
 test "a closed correction is still at its music when it's reopened" {
   with_office(o => {
-    path = o.raise(1, 4, 6)
+    path = o.raise([1], 4, 6)
     for step in ["resolve", "close"] { _ = o.step(path, step) }
     _ = o.edit_bars("insert", 1, 3)
     expect o.step(path, "reopen").json_at("bars") == `[{"first":7,"last":9}]`
@@ -210,8 +208,8 @@ test "a closed correction is still at its music when it's reopened" {
 
 test "a correction's history has its own steps, with their notes" {
   with_office(o => {
-    path = o.raise(1, 4, 6)
-    _ = o.raise(1, 4, 6)
+    path = o.raise([1], 4, 6)
+    _ = o.raise([1], 4, 6)
     _ = o.engraver.post("{path}/resolve", `{"revision":2,"note":"Sharpened"}`)
     events = o.editor.get("{path}/history")
     expect events.int_at("items.size") == 2 and events.text_at("items.1.by") == "eno"
@@ -223,7 +221,7 @@ test "a correction's history has its own steps, with their notes" {
 test "one correction is raised on several staves, and touches each part that has one" {
   with_office(quartet, o => {
     for part in 1..=4 { _ = o.agree(part) }
-    raised = o.proofreader.post("{o.score}/corrections", finding_on([4, 1, 3], 4, 6, 5))
+    raised = o.proofreader.post("{o.score}/corrections", finding([4, 1, 3], 4, 6, 5))
     expect raised.status() == 201 and raised.int_at("revision") == 6
     expect raised.int_at("staff") == 1 and raised.text_at("status") == "open"
     expect raised.json_at("staves")
@@ -234,7 +232,7 @@ test "one correction is raised on several staves, and touches each part that has
     expect o.latest("canceled_agreements") == "[1,3,4]"
     expect o.unclosed() == [1, 0, 1, 1] and o.agreed() == [2]
 
-    _ = o.raise(1, 1, 1)
+    _ = o.raise([1], 1, 1)
     expect o.unclosed() == [2, 0, 1, 2]
   })
 }
@@ -258,7 +256,7 @@ test "a raising has either a staff, or a list of different staves that are in th
       }
     }
 
-    expect refusal(o.proofreader.post(path, finding_on([1, 5], 4, 6))) == "400 no_such_staff"
+    expect refusal(o.proofreader.post(path, finding([1, 5], 4, 6))) == "400 no_such_staff"
     expect o.revision() == 1
     expect o.proofreader.post(path, `{"staff":null,"staves":[2],` + rest).status() == 201
   })
@@ -266,21 +264,22 @@ test "a raising has either a staff, or a list of different staves that are in th
 
 test "a list of one staff is the same as that staff" {
   with_office(quartet, o => {
-    path = o.raise_on([2])
-    id = o.editor.get(path).text_at("id")
+    raised = o.proofreader.post("{o.score}/corrections", finding([2], 4, 6, as_list: true))
+    id = raised.text_at("id")
+    path = "{o.score}/corrections/{id}"
     expect o.latest("change").replace(id, "ID")
       == `{"type":"raised","correction":"ID","staff":2,"bars":{"first":4,"last":6}}`
-    expect refusal(o.step_on(path, "resolve", [])) == "400 bad_request"
-    expect refusal(o.step_on(path, "resolve", [2, 2])) == "400 bad_request"
-    expect o.step_on(path, "resolve", [2]).int_at("revision") == 3
+    expect refusal(o.step(path, "resolve", [])) == "400 bad_request"
+    expect refusal(o.step(path, "resolve", [2, 2])) == "400 bad_request"
+    expect o.step(path, "resolve", [2]).int_at("revision") == 3
     expect o.latest("change").replace(id, "ID") == `{"type":"resolved","correction":"ID"}`
   })
 }
 
 test "a part waits only for its own staves, and a release waits for all of them" {
   with_office(quartet, o => {
-    path = o.raise_on([1, 2, 3, 4])
-    expect o.step_on(path, "resolve", [3, 1]).int_at("revision") == 3
+    path = o.raise([1, 2, 3, 4], 4, 6)
+    expect o.step(path, "resolve", [3, 1]).int_at("revision") == 3
     expect o.latest("change.staves") == "[1,3]"
     expect o.step(path, "close").text_at("status") == "open"
     expect o.latest("change.staves") == "[1,3]"
@@ -317,38 +316,38 @@ test "a part waits only for its own staves, and a release waits for all of them"
 test "people who work on different staves don't get in each other's way" {
   with_office(quartet, o => {
     pat = hire(o.editor, "pat", "proofreader")
-    path = o.raise_on([1, 2])
+    path = o.raise([1, 2], 4, 6)
     _ = o.step(path, "resolve")
-    expect o.step_on(path, "close", [1]).int_at("revision") == 4
+    expect o.step(path, "close", [1]).int_at("revision") == 4
     expect refusal(pat.post("{path}/close", seen(3))) == "409 stale"
-    expect refusal(pat.post("{path}/reopen", seen_on([1], 3))) == "409 stale"
-    expect pat.post("{path}/close", seen_on([2], 3)).int_at("revision") == 5
+    expect refusal(pat.post("{path}/reopen", seen(3, [1]))) == "409 stale"
+    expect pat.post("{path}/close", seen(3, [2])).int_at("revision") == 5
     expect refusal(o.proofreader.post("{o.score}/parts/4/agree", seen(4))) == "409 stale"
     expect o.proofreader.post("{o.score}/parts/1/agree", seen(4)).int_at("revision") == 6
 
     for part in [2, 4] { _ = o.agree(part) }
-    expect pat.post("{path}/reopen", seen_on([2], 8)).int_at("revision") == 9
+    expect pat.post("{path}/reopen", seen(8, [2])).int_at("revision") == 9
     expect o.latest("canceled_agreements") == "[2,4]" and o.agreed() == [1]
-    expect refusal(o.step_on(path, "resolve", [1, 2])) == "409 wrong_status"
-    expect refusal(o.step_on(path, "resolve", [1, 3])) == "400 no_such_staff"
-    expect refusal(o.engraver.post("{path}/close", seen_on([2], 9))) == "403 wrong_role"
+    expect refusal(o.step(path, "resolve", [1, 2])) == "409 wrong_status"
+    expect refusal(o.step(path, "resolve", [1, 3])) == "400 no_such_staff"
+    expect refusal(o.engraver.post("{path}/close", seen(9, [2]))) == "403 wrong_role"
     expect o.revision() == 9 and o.statuses(path) == "closed open"
   })
 }
 
 test "a step on one staff is outdated by the raising or a lost bar, but not by an insertion" {
   with_office(quartet, o => {
-    resolve = "{o.raise_on([1, 2])}/resolve"
+    resolve = "{o.raise([1, 2], 4, 6)}/resolve"
     for staff in [1, 3] {
-      expect refusal(o.engraver.post(resolve, seen_on([staff], 1))) == "409 stale"
+      expect refusal(o.engraver.post(resolve, seen(1, [staff]))) == "409 stale"
     }
 
     _ = o.edit_bars("insert", 5, 2)
-    expect o.engraver.post(resolve, seen_on([1], 2)).json_at("bars")
+    expect o.engraver.post(resolve, seen(2, [1])).json_at("bars")
       == `[{"first":4,"last":4},{"first":7,"last":8}]`
     expect o.edit_bars("delete", 4, 1).int_at("revision") == 5
-    expect refusal(o.engraver.post(resolve, seen_on([2], 4))) == "409 stale"
-    shown = o.engraver.post(resolve, seen_on([2], 5))
+    expect refusal(o.engraver.post(resolve, seen(4, [2]))) == "409 stale"
+    shown = o.engraver.post(resolve, seen(5, [2]))
     expect shown.int_at("revision") == 6 and shown.text_at("status") == "resolved"
     expect shown.json_at("bars") == `[{"first":6,"last":7}]` and shown.int_at("deleted_bars") == 1
   })
@@ -356,12 +355,12 @@ test "a step on one staff is outdated by the raising or a lost bar, but not by a
 
 test "of steps that race, one wins on each staff" {
   with_office(quartet, o => {
-    path = o.raise_on([1, 2, 3])
+    path = o.raise([1, 2, 3], 4, 6)
     _ = o.step(path, "resolve")
     replies = simulate(only: [], () => tasks.map_index(3, i => match i {
-      0 => o.proofreader.post("{path}/close", seen_on([1], 3))
-      1 => o.proofreader.post("{path}/close", seen_on([2, 3], 3))
-      else => o.proofreader.post("{path}/reopen", seen_on([3], 3))
+      0 => o.proofreader.post("{path}/close", seen(3, [1]))
+      1 => o.proofreader.post("{path}/close", seen(3, [2, 3]))
+      else => o.proofreader.post("{path}/reopen", seen(3, [3]))
     }))
 
     expect replies[0].status() == 200 and o.revision() == 5
@@ -376,7 +375,7 @@ test "of steps that race, one wins on each staff" {
 test "a proofreader extends a correction, which keeps its text, its bars and who raised it" {
   with_office(quartet, o => {
     pat = hire(o.editor, "pat", "proofreader")
-    path = o.raise(2, 4, 6)
+    path = o.raise([2], 4, 6)
     raised = o.editor.get(path)
     id = raised.text_at("id")
     shown = pat.post("{path}/extend", `{"revision":2,"staves":[4,1],"note":"Here too"}`)
@@ -399,7 +398,7 @@ test "a proofreader extends a correction, which keeps its text, its bars and who
 
 test "a closed correction is extended, and only its new staves are left to do" {
   with_office(quartet, o => {
-    path = o.raise(1, 4, 6)
+    path = o.raise([1], 4, 6)
     for step in ["resolve", "close"] { _ = o.step(path, step) }
     _ = o.agree(1)
     shown = o.extend(path, [3, 4])
@@ -429,13 +428,13 @@ test "a closed correction is extended, and only its new staves are left to do" {
 
 test "an extension needs a proofreader and new staves of the score, or it adds none" {
   with_office(quartet, o => {
-    path = o.raise_on([1, 2])
+    path = o.raise([1, 2], 4, 6)
     for body in [
       seen(2),
       `{"revision":2,"staves":null}`,
-      seen_on([], 2),
-      seen_on([3, 3], 2),
-      seen_on([3, 201], 2),
+      seen(2, []),
+      seen(2, [3, 3]),
+      seen(2, [3, 201]),
     ] {
       for client in [o.proofreader, o.engraver] {
         expect refusal(client.post("{path}/extend", body)) == "400 bad_request"
@@ -444,9 +443,9 @@ test "an extension needs a proofreader and new staves of the score, or it adds n
 
     expect refusal(o.extend(path, [2, 5])) == "400 no_such_staff"
     expect refusal(o.extend(path, [3, 2])) == "409 already_on_staff"
-    expect refusal(o.proofreader.post("{path}/extend", seen_on([2, 5], 1))) == "409 stale"
+    expect refusal(o.proofreader.post("{path}/extend", seen(1, [2, 5]))) == "409 stale"
     for client in [o.engraver, o.editor] {
-      expect refusal(client.post("{path}/extend", seen_on([3], 2))) == "403 wrong_role"
+      expect refusal(client.post("{path}/extend", seen(2, [3]))) == "403 wrong_role"
     }
 
     expect o.revision() == 2
@@ -458,19 +457,19 @@ test "an extension needs a proofreader and new staves of the score, or it adds n
 test "an extension is outdated only by the raising or a lost bar" {
   with_office(quartet, o => {
     pat = hire(o.editor, "pat", "proofreader")
-    path = o.raise(1, 4, 6)
+    path = o.raise([1], 4, 6)
     _ = o.step(path, "resolve")
     _ = o.edit_bars("insert", 5, 2)
-    expect refusal(pat.post("{path}/extend", seen_on([2], 1))) == "409 stale"
-    expect pat.post("{path}/extend", seen_on([2], 2)).int_at("revision") == 5
+    expect refusal(pat.post("{path}/extend", seen(1, [2]))) == "409 stale"
+    expect pat.post("{path}/extend", seen(2, [2])).int_at("revision") == 5
     expect o.latest("change.staves") == "[2]"
-    expect o.proofreader.post("{path}/extend", seen_on([3], 2)).json_at("bars")
+    expect o.proofreader.post("{path}/extend", seen(2, [3])).json_at("bars")
       == `[{"first":4,"last":4},{"first":7,"last":8}]`
     expect o.statuses(path) == "resolved open open"
 
     expect o.edit_bars("delete", 4, 5).int_at("revision") == 7
-    expect refusal(o.proofreader.post("{path}/extend", seen_on([4], 6))) == "409 stale"
-    shown = o.proofreader.post("{path}/extend", seen_on([4], 7))
+    expect refusal(o.proofreader.post("{path}/extend", seen(6, [4]))) == "409 stale"
+    shown = o.proofreader.post("{path}/extend", seen(7, [4]))
     expect shown.int_at("revision") == 8 and shown.int_at("staves.size") == 4
     expect shown.json_at("bars") == "[]" and shown.int_at("deleted_bars") == 3
   })
@@ -478,7 +477,7 @@ test "an extension is outdated only by the raising or a lost bar" {
 
 test "an extension touches the parts that have an added staff, and no others" {
   with_office(quartet, o => {
-    path = o.raise(2, 4, 6)
+    path = o.raise([2], 4, 6)
     for step in ["resolve", "close"] { _ = o.step(path, step) }
     for part in [1, 3, 4] { _ = o.agree(part) }
     expect o.extend(path, [1]).int_at("revision") == 8
@@ -495,13 +494,13 @@ test "an extension touches the parts that have an added staff, and no others" {
 
 test "an extension outdates a step, unless that names only staves that were there before" {
   with_office(quartet, o => {
-    path = o.raise(2, 4, 6)
+    path = o.raise([2], 4, 6)
     _ = o.extend(path, [1])
-    for body in [seen(2), seen_on([1], 2), seen_on([1, 2], 2)] {
+    for body in [seen(2), seen(2, [1]), seen(2, [1, 2])] {
       expect refusal(o.engraver.post("{path}/resolve", body)) == "409 stale"
     }
 
-    expect o.engraver.post("{path}/resolve", seen_on([2], 2)).int_at("revision") == 4
+    expect o.engraver.post("{path}/resolve", seen(2, [2])).int_at("revision") == 4
     expect o.latest("change.staves") == "[2]" and o.statuses(path) == "open resolved"
     _ = o.extend(path, [3])
     expect refusal(o.proofreader.post("{path}/close", seen(4))) == "409 stale"
@@ -510,10 +509,10 @@ test "an extension outdates a step, unless that names only staves that were ther
 
 test "of extensions that race, one wins each staff" {
   with_office(quartet, o => {
-    path = o.raise(2, 4, 6)
+    path = o.raise([2], 4, 6)
     lists: List<List<Int>> = [[1], [3, 4], [4]]
     replies = simulate(only: [], () => tasks.map_index(3, i => {
-      o.proofreader.post("{path}/extend", seen_on(lists[i], 2))
+      o.proofreader.post("{path}/extend", seen(2, lists[i]))
     }))
 
     expect replies[0].status() == 200 and o.revision() == 4

@@ -5,7 +5,7 @@ import server/access_test { Customer }
 import server/request_search
 import server/scenarios { Reply, anonymous, as_user, served_routes }
 import ./office {
-  Office, bar_edit, finding, hire, refusal, seen_on, signed_in, trio, with_office, with_server,
+  Office, bar_edit, finding, hire, refusal, seen, signed_in, trio, with_office, with_server,
 }
 
 with scenarios
@@ -20,12 +20,12 @@ fn set_up_team(name: Str) -> Customer {
   for is_finished in [true, false] {
     id = editor.post("/scores", trio.replace("Trio", "Trio for {name}")).text_at("id")
     o = Office { editor, proofreader, engraver, score: "/scores/{id}" }
-    path = o.raise(2, 4, 6)
+    path = o.raise([2], 4, 6)
     _ = o.extend(path, [1])
     for kind in ["insert", "delete"] { _ = o.edit_bars(kind, 5, 1) }
     for step in ["resolve", "reopen", "resolve", "close"] { _ = o.step(path, step) }
     for part in 1..=3 { _ = o.agree(part) }
-    if is_finished { _ = o.release() } else { _ = o.raise(1, 1, 1) }
+    if is_finished { _ = o.release() } else { _ = o.raise([1], 1, 1) }
   }
 
   password = "{name}-editor password"
@@ -72,7 +72,7 @@ fn parameters_of(route: Str) -> Map<Text, Text> {
 // This goes by the server's own routes, so that it covers a list that's added later.
 fn expect_no_list_ignores(name: Str) {
   with_office(o => {
-    correction = o.raise(1, 4, 6)
+    correction = o.raise([1], 4, 6)
     var lists = 0
     for (method, route) in served_routes() {
       if method != "GET" { continue }
@@ -112,7 +112,9 @@ test "every list refuses the query parameters that it doesn't take, and nothing 
   )
 }
 
-test "the same goes for a parameter of any name" (name: Text) { expect_no_list_ignores(name) }
+test "no list ignores a query parameter, whatever its name" (name: Text) {
+  expect_no_list_ignores(name)
+}
 
 fn insert_bars(o: Office) -> Reply {
   o.engraver.with_header("idempotency-key", "bars").post("{o.score}/bars/insert", bar_edit(5, 2, 3))
@@ -121,7 +123,7 @@ fn insert_bars(o: Office) -> Reply {
 // This runs many times, with a crash, a power loss, a full disk or a failed sync at each write.
 test "whatever fails, an insertion is saved whole or not at all, and a retry doesn't repeat it" {
   with_office(o => {
-    path = o.raise(1, 4, 6)
+    path = o.raise([1], 4, 6)
     _ = o.agree(3)
     reply = simulate(() => insert_bars(o))
     is_saved = o.editor.get(o.score).int_at("bars") == 12
@@ -136,7 +138,7 @@ test "whatever fails, an insertion is saved whole or not at all, and a retry doe
 
 fn raise_once(o: Office, staff: Int) -> Reply {
   o.proofreader.with_header("idempotency-key", "staff-{staff}")
-    .post("{o.score}/corrections", finding(staff, 1, 1))
+    .post("{o.score}/corrections", finding([staff], 1, 1))
 }
 
 test "whatever fails, corrections that are raised together are each kept once" {
@@ -153,12 +155,12 @@ test "whatever fails, corrections that are raised together are each kept once" {
 }
 
 fn reopen_once(o: Office, path: Str) -> Reply {
-  o.proofreader.with_header("idempotency-key", "reopen").post("{path}/reopen", seen_on([1, 3], 5))
+  o.proofreader.with_header("idempotency-key", "reopen").post("{path}/reopen", seen(5, [1, 3]))
 }
 
 test "whatever fails, all of a step's staves take it, or none does" {
   with_office(o => {
-    path = o.raise_on([1, 2, 3])
+    path = o.raise([1, 2, 3], 4, 6)
     for step in ["resolve", "close"] { _ = o.step(path, step) }
     _ = o.agree(3)
     reply = simulate(() => reopen_once(o, path))
@@ -172,12 +174,12 @@ test "whatever fails, all of a step's staves take it, or none does" {
 }
 
 fn extend_once(o: Office, path: Str) -> Reply {
-  o.proofreader.with_header("idempotency-key", "extend").post("{path}/extend", seen_on([1, 3], 2))
+  o.proofreader.with_header("idempotency-key", "extend").post("{path}/extend", seen(2, [1, 3]))
 }
 
 test "whatever fails, all of an extension's staves are added, or none is" {
   with_office(o => {
-    path = o.raise(2, 4, 6)
+    path = o.raise([2], 4, 6)
     _ = o.step(path, "resolve")
     _ = o.agree(1)
     reply = simulate(() => extend_once(o, path))

@@ -67,38 +67,29 @@ pub fn with_office(outline: Str = trio, scene: fn(Office)) {
 // A refusal's status and code, as in "409 stale".
 pub fn refusal(reply: Reply) -> Text { "{reply.status()} {reply.text_at("error")}" }
 
-pub fn finding(staff: Int, first_bar: Int, last_bar: Int, revision: Int = 1) -> Text {
-  json.object()
+// The body of a raising. A single staff is sent as `staff`, unless it's wanted `as_list`.
+pub fn finding(
+  staves: List<Int>,
+  first_bar: Int,
+  last_bar: Int,
+  revision: Int = 1,
+  as_list: Bool = false,
+) -> Text {
+  body = json.object()
     .put("revision", revision)
-    .put("staff", staff)
     .put("first_bar", first_bar)
     .put("last_bar", last_bar)
     .put("text", "F should be F sharp")
-    .finish()
-}
-
-pub fn finding_on(staves: List<Int>, first_bar: Int, last_bar: Int, revision: Int = 1) -> Text {
-  json.object()
-    .put("revision", revision)
-    .put("staves", staves)
-    .put("first_bar", first_bar)
-    .put("last_bar", last_bar)
-    .put("text", "Allegro should be Andante")
-    .finish()
+  if staves is [staff] and not as_list { return body.put("staff", staff).finish() }
+  body.put("staves", staves).finish()
 }
 
 pub fn Office.revision(self) -> Int { @editor.get(@score).int_at("revision") }
 
 // Has the proofreader raise a correction, and returns its path.
-pub fn Office.raise(self, staff: Int, first_bar: Int, last_bar: Int) -> Text {
+pub fn Office.raise(self, staves: List<Int>, first_bar: Int, last_bar: Int) -> Text {
   reply =
-    @proofreader.post("{@score}/corrections", finding(staff, first_bar, last_bar, @revision()))
-  "{@score}/corrections/{reply.text_at("id")}"
-}
-
-// The same on several staves, at bars 4 to 6.
-pub fn Office.raise_on(self, staves: List<Int>) -> Text {
-  reply = @proofreader.post("{@score}/corrections", finding_on(staves, 4, 6, @revision()))
+    @proofreader.post("{@score}/corrections", finding(staves, first_bar, last_bar, @revision()))
   "{@score}/corrections/{reply.text_at("id")}"
 }
 
@@ -111,27 +102,20 @@ pub fn Office.edit_bars(self, kind: Str, at: Int, count: Int) -> Reply {
   @engraver.post("{@score}/bars/{kind}", bar_edit(at, count, @revision()))
 }
 
-// A body that only says which revision its sender has seen.
-pub fn seen(revision: Int) -> Text { json.object().put("revision", revision).finish() }
+// A body that says which revision its sender has seen, and perhaps which staves it's for.
+pub fn seen(revision: Int, staves: List<Int>? = none) -> Text {
+  body = json.object().put("revision", revision)
+  if staves is some(named) { body.put("staves", named).finish() } else { body.finish() }
+}
 
 // Has the right person "resolve", "close" or "reopen" the correction at this path.
-pub fn Office.step(self, correction: Str, step: Str) -> Reply {
+pub fn Office.step(self, correction: Str, step: Str, staves: List<Int>? = none) -> Reply {
   client = if step == "resolve" { @engraver } else { @proofreader }
-  client.post("{correction}/{step}", seen(@revision()))
-}
-
-// The body of an extension, or of a step that names its staves.
-pub fn seen_on(staves: List<Int>, revision: Int) -> Text {
-  json.object().put("revision", revision).put("staves", staves).finish()
-}
-
-pub fn Office.step_on(self, correction: Str, step: Str, staves: List<Int>) -> Reply {
-  client = if step == "resolve" { @engraver } else { @proofreader }
-  client.post("{correction}/{step}", seen_on(staves, @revision()))
+  client.post("{correction}/{step}", seen(@revision(), staves))
 }
 
 pub fn Office.extend(self, correction: Str, staves: List<Int>) -> Reply {
-  @proofreader.post("{correction}/extend", seen_on(staves, @revision()))
+  @proofreader.post("{correction}/extend", seen(@revision(), staves))
 }
 
 // The status of each of a correction's staves, as in "closed open".

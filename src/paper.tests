@@ -3,10 +3,7 @@
 import json
 import random
 import server/scenarios { Reply, TestClient, kill, start }
-import ./office {
-  bar_edit, dismiss, finding, finding_on, hire, refusal, seen, seen_on, signed_in, trio,
-  with_server,
-}
+import ./office { bar_edit, dismiss, finding, hire, refusal, seen, signed_in, trio, with_server }
 
 // There are two people in each role, so that work can't be put down to the wrong one unnoticed.
 table Who | role: Str {
@@ -195,17 +192,14 @@ data Remote { path: Text, ids: List<Text> = [] }
 
 // The path and the body of a step or an extension.
 fn Remote.step(self, name: Str, pick: Pick, revision: Int) -> (Text, Text) {
-  body = if pick.staves is some(staves) { seen_on(staves, revision) } else { seen(revision) }
-  ("corrections/{@ids.get(pick.mark) else "none"}/{name}", body)
+  ("corrections/{@ids.get(pick.mark) else "none"}/{name}", seen(revision, pick.staves))
 }
 
 fn Remote.send(self, client: TestClient, job: Job, revision: Int) -> Reply {
   (path, body) = match job {
     // A single staff is sent as `staff` half of the time.
-    :raise([staff], first, count) if first % 2 == 0 =>
-      ("corrections", finding(staff, first, first + count - 1, revision))
     :raise(staves, first, count) =>
-      ("corrections", finding_on(staves, first, first + count - 1, revision))
+      ("corrections", finding(staves, first, first + count - 1, revision, as_list: first % 2 != 0))
     :extend(mark, staves) => @step("extend", Pick { mark, staves }, revision)
     :resolve(pick) => @step("resolve", pick, revision)
     :close(pick) => @step("close", pick, revision)

@@ -6,7 +6,7 @@ with scenarios
 
 test "a proofreader agrees a part once its corrections are closed" {
   with_office(o => {
-    path = o.raise(3, 1, 2)
+    path = o.raise([3], 1, 2)
     expect o.editor.get(o.score).int_at("parts.2.unclosed_corrections") == 1
     expect o.agree(1).text_at("parts.0.agreed.by") == "pia"
     expect refusal(o.agree(3)) == "409 unclosed_corrections"
@@ -24,10 +24,10 @@ test "a proofreader agrees a part once its corrections are closed" {
 
 test "raising or reopening a correction cancels agreement on the parts that have its staff" {
   with_office(o => {
-    path = o.raise(2, 1, 1)
+    path = o.raise([2], 1, 1)
     for step in ["resolve", "close"] { _ = o.step(path, step) }
     for part in 1..=3 { _ = o.agree(part) }
-    shared_staff = o.raise(1, 1, 1)
+    shared_staff = o.raise([1], 1, 1)
     expect o.agreed() == [3]
     expect o.editor.get("{shared_staff}/history").json_at("items.0.canceled_agreements") == "[1,2]"
     _ = o.step(path, "reopen")
@@ -45,7 +45,7 @@ test "inserting or deleting a bar cancels every agreement" {
 
 test "nobody agrees a part that changed after they looked" {
   with_office(o => {
-    path = o.raise(2, 1, 1)
+    path = o.raise([2], 1, 1)
     for step in ["resolve", "close"] { _ = o.step(path, step) }
     expect refusal(o.proofreader.post("{o.score}/parts/3/agree", seen(1))) == "409 stale"
     expect o.proofreader.post("{o.score}/parts/1/agree", seen(1)).status() == 200
@@ -61,7 +61,7 @@ test "when agreeing a part races a correction to it, the part doesn't end up agr
     replies = simulate(only: [], () => tasks.map_index(2, i => if i == 0 {
       o.proofreader.post("{o.score}/parts/3/agree", seen(1))
     } else {
-      o.proofreader.post("{o.score}/corrections", finding(3, 5, 5))
+      o.proofreader.post("{o.score}/corrections", finding([3], 5, 5))
     }))
 
     expect o.agreed() == []
@@ -77,14 +77,14 @@ test "when agreeing a part races a correction to it, the part doesn't end up agr
 test "an editor releases a score once every part is agreed as it stands" {
   with_office(o => {
     other = o.editor.post("/scores", trio).text_at("id")
-    expect o.proofreader.post("/scores/{other}/corrections", finding(1, 1, 1)).status() == 201
+    expect o.proofreader.post("/scores/{other}/corrections", finding([1], 1, 1)).status() == 201
     for part in 1..=3 {
       expect refusal(o.release()) == "409 parts_not_agreed"
       _ = o.agree(part)
     }
 
     // Deleting a correction's bar doesn't get rid of it.
-    path = o.raise(2, 10, 10)
+    path = o.raise([2], 10, 10)
     _ = o.edit_bars("delete", 10, 1)
     expect refusal(o.release()) == "409 unclosed_corrections"
     for step in ["resolve", "close"] { _ = o.step(path, step) }
@@ -137,7 +137,7 @@ test "a release is refused for its role, a released score, its revision and then
 
 test "a release is refused for its revision before its unclosed corrections" {
   with_office(air, o => {
-    _ = o.raise(1, 4, 6)
+    _ = o.raise([1], 4, 6)
     expect refusal(o.release_at(1)) == "409 stale"
     expect refusal(o.release_at(2)) == "409 unclosed_corrections"
   })
@@ -145,7 +145,7 @@ test "a release is refused for its revision before its unclosed corrections" {
 
 test "nothing changes after a release" {
   with_office(o => {
-    path = o.raise(1, 1, 1)
+    path = o.raise([1], 1, 1)
     for step in ["resolve", "close"] { _ = o.step(path, step) }
     for part in 1..=3 { _ = o.agree(part) }
     printed = o.release()
@@ -155,7 +155,7 @@ test "nothing changes after a release" {
       o.step(path, "reopen"),
       o.edit_bars("insert", 1, 1),
       o.edit_bars("delete", 1, 1),
-      o.proofreader.post("{o.score}/corrections", finding(1, 1, 1)),
+      o.proofreader.post("{o.score}/corrections", finding([1], 1, 1)),
     ] {
       expect refusal(reply) == "409 released"
     }
@@ -169,7 +169,7 @@ test "when a release races a correction and a new bar, it succeeds only if they 
     for part in 1..=3 { _ = o.agree(part) }
     replies = simulate(only: [], () => tasks.map_index(3, i => match i {
       0 => o.release_at(4)
-      1 => o.proofreader.post("{o.score}/corrections", finding(1, 5, 5))
+      1 => o.proofreader.post("{o.score}/corrections", finding([1], 5, 5))
       else => o.engraver.post("{o.score}/bars/insert", bar_edit(1, 1, 1))
     }))
 
@@ -205,7 +205,7 @@ fn has_mark(shown: Reply, part: Int) -> Bool {
 test "an agreement is marked once its proofreader is dismissed, and can be undone" {
   with_office(duet, o => {
     tim = hire(o.editor, "tim", "proofreader")
-    path = o.raise(1, 4, 6)
+    path = o.raise([1], 4, 6)
     _ = o.step(path, "resolve")
     expect tim.post("{path}/close", seen(3)).status() == 200
     expect tim.post("{o.score}/parts/1/agree", seen(4)).status() == 200

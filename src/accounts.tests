@@ -6,20 +6,30 @@ import server/scenarios {
   set_disk_fault, start, wait,
 }
 import ./main
-import ./office { air, hire, refusal, seen, signed_in, with_office, with_server }
+import ./office {
+  air, hire, password_of, person_path, refusal, seen, signed_in, with_office, with_server,
+}
 
 with scenarios
 
 test "the admin signs in as an editor, and stays signed in until they log out" {
   with_server(() => {
     expect anonymous().get("/me").status() == 401
-    expect anonymous().post("/login", `{"name":"ada","password":"a wrong guess"}`).status() == 401
+    expect office.log_in("ada", "a wrong guess").status() == 401
     ada = signed_in("ada")
     kill()
     start([])
     expect ada.get("/me").text_at("role") == "editor"
     expect ada.post("/logout", "").status() == 204
     expect ada.get("/me").status() == 401
+  })
+}
+
+test "a login can be sent as a form" {
+  with_server(() => {
+    reply = anonymous().post("/login", "name=ada&password=ada+password", :form)
+    expect as_user("ada").with_login(reply).get("/me").text_at("name") == "ada"
+    expect anonymous().post("/login", "name=ada&password=a+wrong+guess", :form).status() == 401
   })
 }
 
@@ -43,7 +53,7 @@ test "when two people race to use an invitation, only the winner's password work
     replies = simulate(only: [], () => tasks.map_index(2, i => office.join(names[i], code)))
     expect replies.map(reply => reply.status()).sorted() == [204, 403]
     for i, name in names {
-      login = anonymous().post("/login", "name=eno&password={name}+password", :form)
+      login = office.log_in("eno", password_of(name))
       expect login.status() == if replies[i].status() == 204 { 200 } else { 401 }
     }
   })
@@ -77,7 +87,7 @@ test "only the admin invites and dismisses" {
     ada = signed_in("ada")
     someone = hire(ada, "bo", each("proofreader", "engraver", "editor"))
     expect office.invite(someone, "twin", "proofreader").status() == 403
-    expect someone.delete("/people/{ada.get("/me").text_at("id")}").status() == 403
+    expect someone.delete(person_path(ada, "ada")).status() == 403
   })
 }
 
@@ -85,28 +95,30 @@ test "someone who is dismissed can't get back in" {
   with_server(() => {
     ada = signed_in("ada")
     pia = hire(ada, "pia", "proofreader")
-    expect ada.delete("/people/{pia.get("/me").text_at("id")}").status() == 204
+    expect person_path(ada, "pia") == "/people/{pia.get("/me").text_at("id")}"
+    office.dismiss(ada, "pia")
     expect pia.get("/me").status() == 401
-    expect anonymous().post("/login", `{"name":"pia","password":"pia password"}`).status() == 403
+    expect office.log_in("pia").status() == 403
     expect ada.get("/people").text_at("people.1.standing") == "dismissed"
 
     invited = office.invite(ada, "eno", "engraver")
-    expect ada.delete("/people/{invited.text_at("id")}").status() == 204
+    expect person_path(ada, "eno") == "/people/{invited.text_at("id")}"
+    office.dismiss(ada, "eno")
     expect office.join("eno", invited.text_at("code")).status() == 403
     expect office.invite(ada, "eno", "engraver").status() == 409
 
-    expect ada.delete("/people/{ada.get("/me").text_at("id")}").status() == 403
+    expect ada.delete(person_path(ada, "ada")).status() == 403
     expect ada.delete("/people/nobody").status() == 404
   })
 }
 
 test "a login that races a dismissal leaves no way in" {
   with_office(o => {
-    id = o.proofreader.get("/me").text_at("id")
+    pia = person_path(o.editor, "pia")
     replies = simulate(only: [], () => tasks.map_index(2, i => if i == 0 {
-      anonymous().post("/login", `{"name":"pia","password":"pia password"}`)
+      office.log_in("pia")
     } else {
-      o.editor.delete("/people/{id}")
+      o.editor.delete(pia)
     }))
 
     expect replies[1].status() == 204
@@ -121,7 +133,7 @@ test "a login that races a dismissal leaves no way in" {
 test "the work of someone who is dismissed stands, under their name" {
   with_office(o => {
     for part in 1..=3 { _ = o.agree(part) }
-    expect o.editor.delete("/people/{o.proofreader.get("/me").text_at("id")}").status() == 204
+    office.dismiss(o.editor, "pia")
     expect o.release().text_at("parts.0.agreed.by") == "pia"
     expect o.editor.get("{o.score}/history").text_at("items.1.by") == "pia"
   })
@@ -136,12 +148,20 @@ test "a new password ends the old sessions" {
   })
 }
 
-fn start_with_admin(name: Str) {
-  start(["ADMIN_NAME={name}", "ADMIN_PASSWORD={name} password"])
+// Restarts the server with these settings.
+fn start_with(name: Str, password: Str? = none) {
+  start(["ADMIN_NAME={name}", "ADMIN_PASSWORD={password else password_of(name)}"])
 }
 
-fn try_login(name: Str) -> scenarios.Reply {
-  anonymous().post("/login", "name={name}&password={name}+password", :form)
+// Restarts the server, and returns what it logged if it stopped, or none if it serves.
+fn try_start(name: Str, password: Str? = none) -> Text? {
+  if program_is_running() { send_sigterm() }
+  since = checkpoint()
+  start_with(name, password)
+  if program_is_running() { return none }
+  expect since.exit_codes() is [code] and code != 0
+  expect since.output() == ""
+  since.log_lines().join("\n")
 }
 
 // What /people shows, as in "ada active, zed invited". It's sorted here, since the server's order
@@ -162,9 +182,9 @@ test "a start that adds an admin dismisses the earlier one, and nobody else" {
     eve = office.invite(o.editor, "eve", "engraver")
     ed = hire(o.editor, "ed", "editor")
     _ = o.agree(1)
-    start_with_admin("bea")
+    start_with("bea")
     expect o.editor.get("/me").status() == 401 and o.release_at(2).status() == 401
-    expect refusal(try_login("ada")) == "403 shut_out"
+    expect refusal(office.log_in("ada")) == "403 shut_out"
 
     bea = signed_in("bea")
     expect standings(bea)
@@ -172,7 +192,7 @@ test "a start that adds an admin dismisses the earlier one, and nobody else" {
     expect o.proofreader.get("{o.score}/history").text_at("items.0.by") == "ada"
     expect ed.post("{o.score}/release", seen(2)).status() == 200
     expect office.join("eve", eve.text_at("code")).status() == 204
-    expect bea.delete("/people/{zed.text_at("id")}").status() == 204
+    office.dismiss(bea, "zed")
     expect refusal(office.join("zed", zed.text_at("code"))) == "403 bad_code"
   })
 }
@@ -181,95 +201,59 @@ test "no request brings a replaced admin back, or dismisses the new one" {
   with_server(() => {
     ada = signed_in("ada").with_header("idempotency-key", "zed")
     expect office.invite(ada, "zed", "editor").status() == 201
-    start_with_admin("bea")
+    start_with("bea")
     expect office.invite(ada, "zed", "editor").status() == 401
 
     bea = signed_in("bea")
     expect office.invite(bea, "ada", "editor").status() == 409
-    expect bea.delete("/people/{bea.get("/me").text_at("id")}").status() == 403
+    expect bea.delete(person_path(bea, "bea")).status() == 403
     expect standings(bea) == "ada dismissed, bea active, zed invited"
   })
 }
 
-test "a start with a used name, or with none, dismisses nobody and brings nobody back" {
+// Bea has replaced ada. Eno and pia have joined, eve is invited and zed is dismissed. This checks
+// that it's all still so after `restart`, and that bea can then be replaced.
+fn expect_nobody_changes(restart: fn()) {
   with_office(air, o => {
-    _ = office.invite(o.editor, "eve", "editor")
-    zed = office.invite(o.editor, "zed", "editor")
-    start_with_admin("bea")
+    for name in ["eve", "zed"] { _ = office.invite(o.editor, name, "editor") }
+    start_with("bea")
     bea = signed_in("bea")
-    expect bea.delete("/people/{zed.text_at("id")}").status() == 204
-    for name in ["ada", "Ada", "eno", "eve", "zed", "bea", "BEA", ""] {
-      is_stopped = try_start(name, if name == "" { "" } else { "{name} password" }) is not none
-      expect is_stopped == (name is "eno" | "eve" | "zed")
-      if is_stopped { expect try_start("", "") is none }
-      expect o.editor.get("/me").status() == 401 and refusal(try_login("ada")) == "403 shut_out"
-      expect office.invite(bea, "eve", "editor").status() == 201
-      expect o.engraver.get("/me").text_at("role") == "engraver"
-      expect office.invite(o.engraver, "eve", "editor").status() == 403
-      expect standings(bea)
-        == "ada dismissed, bea active, eno active, eve invited, pia active, zed dismissed"
-    }
+    office.dismiss(bea, "zed")
+    restart()
+
+    others = "eno active, eve invited, pia active, zed dismissed"
+    expect standings(bea) == "ada dismissed, bea active, {others}"
+    expect o.editor.get("/me").status() == 401 and refusal(office.log_in("ada")) == "403 shut_out"
+    expect office.invite(bea, "eve", "editor").status() == 201
+    expect o.engraver.get("/me").text_at("role") == "engraver"
+    expect office.invite(o.engraver, "eve", "editor").status() == 403
+
+    start_with("cyd")
+    expect standings(signed_in("cyd")) == "ada dismissed, bea dismissed, cyd active, {others}"
   })
 }
 
-test "a start whose name or password is refused keeps the admin, and can be tried again" {
-  (name, password) =
-    each(("bea", "short"), ("bea", ""), ("bea", "password"), ("bea ", "bea password"))
-  with_server(() => {
-    ada = signed_in("ada")
-    expect try_start(name, password) is not none
+test "a start with an admin's name, or with none, dismisses nobody and brings nobody back" {
+  name = each("ada", "Ada", "bea", "BEA", "")
+  password = each(password_of(name), "")
+  expect_nobody_changes(() => { expect try_start(name, password) is none })
+}
+
+test "a start that can't add its new admin stops, says which setting is wrong, and changes nobody" {
+  (name, password, setting) = each(
+    ("eno", "a long password", "ADMIN_NAME"),
+    ("Eno", "a long password", "ADMIN_NAME"),
+    ("eve", "a long password", "ADMIN_NAME"),
+    ("zed", "a long password", "ADMIN_NAME"),
+    ("cyd ", "a long password", "ADMIN_NAME"),
+    ("cyd", "short", "ADMIN_PASSWORD"),
+    ("cyd", "", "ADMIN_PASSWORD"),
+    ("cyd", "password", "ADMIN_PASSWORD"),
+  )
+  expect_nobody_changes(() => {
+    expect try_start(name, password)?.contains(setting) == true
     expect try_start("", "") is none
-    expect office.invite(ada, "zed", "editor").status() == 201
-    expect standings(ada) == "ada active, zed invited"
-
-    start_with_admin("bea")
-    expect standings(signed_in("bea")) == "ada dismissed, bea active, zed invited"
   })
-}
-
-// Restarts the server. Returns what it logged if it stopped, or none if it serves.
-fn try_start(name: Str, password: Str) -> Text? {
-  if program_is_running() { send_sigterm() }
-  since = checkpoint()
-  start(["ADMIN_NAME={name}", "ADMIN_PASSWORD={password}"])
-  if program_is_running() { return none }
-  expect since.exit_codes() is [code] and code != 0
-  expect since.output() == ""
-  since.log_lines().join("\n")
-}
-
-test "a start that can't add its new admin stops, and says which setting is wrong" {
-  with_office(o => {
-    _ = office.invite(o.editor, "bea", "editor")
-    for name in ["bea", "Eno"] {
-      expect try_start(name, "a long password")?.contains("ADMIN_NAME") == true
-    }
-
-    for password in ["short", ""] {
-      expect try_start("cyd", password)?.contains("ADMIN_PASSWORD") == true
-    }
-
-    expect try_start("", "") is none
-    expect office.invite(o.editor, "zed", "editor").status() == 201
-    expect standings(o.editor) == "ada active, bea invited, eno active, pia active, zed invited"
-
-    start_with_admin("cyd")
-    cyd = signed_in("cyd")
-    for (name, password) in [
-      ("cyd", "cyd password"),
-      ("ada", "ada password"),
-      ("Cyd", ""),
-      ("", ""),
-    ] {
-      expect try_start(name, password) is none
-      expect standings(cyd)
-        == "ada dismissed, bea invited, cyd active, eno active, pia active, zed invited"
-    }
-  })
-}
-
-fn log_in_as(name: Str, password: Str) -> scenarios.Reply {
-  anonymous().post("/login", json.object().put("name", name).put("password", password).finish())
 }
 
 // What has to hold of any start with a name that no admin has had, when `ada` is in charge. Either
@@ -281,7 +265,7 @@ fn expect_replaced_or_stopped(ada: TestClient, name: [u8], password: [u8]) -> Te
   if message is none {
     typed_name = name.utf8() else panic("it serves, but a login can't send that name")
     typed_password = password.utf8() else panic("it serves, but a login can't send that password")
-    successor = as_user("successor").with_login(log_in_as(typed_name, typed_password))
+    successor = as_user("successor").with_login(office.log_in(typed_name, typed_password))
     expect successor.get("/me").text_at("name") == typed_name
     expect office.invite(successor, "zed", "editor").status() == 201
     expect ada.get("/me").status() == 401
@@ -315,7 +299,8 @@ fn with_everyone(scene: fn(TestClient)) {
     ada = signed_in("ada")
     _ = hire(ada, "eno", "engraver")
     _ = office.invite(ada, "eve", "editor")
-    _ = ada.delete("/people/{office.invite(ada, "tim", "proofreader").text_at("id")}")
+    _ = office.invite(ada, "tim", "proofreader")
+    office.dismiss(ada, "tim")
     scene(ada)
   })
 }
@@ -399,7 +384,10 @@ test "an admin is replaced only by one who can log in with the bytes that were s
 // An environment variable can't hold a 0.
 type SettingByte = u8 where it != 0
 
-test "the same goes for any other bytes" (bytes: List<SettingByte>, in_password: Bool) {
+test "a start with any bytes in a setting leaves an admin who can log in" (
+  bytes: List<SettingByte>,
+  in_password: Bool,
+) {
   expect_any_bytes_are_safe(bytes.map(byte => u8(byte)), in_password)
 }
 
@@ -407,7 +395,7 @@ test "a start that can't save its new admin stops" {
   with_everyone(ada => {
     send_sigterm()
     set_disk_fault(:full)
-    expect try_start("cyd", "cyd password") is not none
+    expect try_start("cyd") is not none
 
     // Old settings don't need to save anything.
     expect try_start("ada", "") is none
@@ -423,7 +411,7 @@ test "a first start stops too if it can't add its admin" {
   scenarios.run(main.main, autostart: false, () => {
     expect try_start(name, password)?.contains("{setting}:") == true
     expect try_start("", "") is none
-    start_with_admin("ada")
+    start_with("ada")
     expect standings(signed_in("ada")) == "ada active"
   })
 }
@@ -434,9 +422,9 @@ test "a start serves with any name that logs in as a past or present admin, what
       expect try_start(name, "a long password") is none
     }
 
-    jose = as_user("jose").with_login(log_in_as("José", "a long password"))
+    jose = as_user("jose").with_login(office.log_in("José", "a long password"))
     for name in [" Bea\n", "b\u{200d}ea", "Cyd@Example.com", "JOSE\u{301}"] {
-      expect log_in_as(name, "a long password").status() is 200 | 403
+      expect office.log_in(name, "a long password").status() is 200 | 403
       for password in ["", "short", "another password"] { expect try_start(name, password) is none }
     }
 
@@ -446,7 +434,7 @@ test "a start serves with any name that logs in as a past or present admin, what
 
 test "an admin who replaced another is replaced in turn" {
   with_server(() => {
-    for name in ["bea", "cyd", "bea"] { start_with_admin(name) }
+    for name in ["bea", "cyd", "bea"] { start_with(name) }
     cyd = signed_in("cyd")
     expect standings(cyd) == "ada dismissed, bea dismissed, cyd active"
     expect office.invite(cyd, "zed", "editor").status() == 201
@@ -459,11 +447,11 @@ fn expect_one_admin_after_faults(replay: Str = "") {
     ada = signed_in("ada")
     pia = hire(ada, "pia", "proofreader")
     simulate(replay: replay, () => {
-      start_with_admin("bea")
+      start_with("bea")
       expect ada.get("/me").end is not :status(200)
 
       // Otherwise the start after a crash could finish a replacement that was half done.
-      start(["ADMIN_NAME=", "ADMIN_PASSWORD="])
+      start_with("", "")
     })
 
     // A store that started on a full disk is read-only until it notices that there's room.
@@ -481,8 +469,8 @@ fn expect_one_admin_after_faults(replay: Str = "") {
     start([])
     expect standings(pia) == "{shown}, zed invited"
 
-    start_with_admin("bea")
-    expect refusal(try_login("ada")) == "403 shut_out" and try_login("bea").status() == 200
+    start_with("bea")
+    expect refusal(office.log_in("ada")) == "403 shut_out" and office.log_in("bea").status() == 200
   })
 }
 

@@ -28,7 +28,7 @@ fn set_up_team(name: Str) -> Customer {
     if is_finished { _ = o.release() } else { _ = o.raise([1], 1, 1) }
   }
 
-  password = "{name}-editor password"
+  password = office.password_of("{name}-editor")
   renewed = editor.post(
     "/me/password",
     json.object().put("old_password", password).put("password", password).finish(),

@@ -7,10 +7,15 @@ pub fn with_server(scene: fn()) {
   scenarios.run(main.main, settings: ["ADMIN_NAME=ada", "ADMIN_PASSWORD=ada password"], scene)
 }
 
-pub fn signed_in(name: Str) -> TestClient {
-  as_user(name)
-    .with_login(anonymous().post("/login", "name={name}&password={name}+password", :form))
+// Someone's password in these tests, unless a test gives them another.
+pub fn password_of(name: Str) -> Text { "{name} password" }
+
+pub fn log_in(name: Str, password: Str? = none) -> Reply {
+  body = json.object().put("name", name).put("password", password else password_of(name))
+  anonymous().post("/login", body.finish())
 }
+
+pub fn signed_in(name: Str) -> TestClient { as_user(name).with_login(log_in(name)) }
 
 pub fn invite(admin: TestClient, name: Str, role: Str) -> Reply {
   admin.post("/people", json.object().put("name", name).put("role", role).finish())
@@ -18,7 +23,7 @@ pub fn invite(admin: TestClient, name: Str, role: Str) -> Reply {
 
 pub fn join(name: Str, code: Str) -> Reply {
   anonymous()
-    .post("/join", json.object().put("code", code).put("password", "{name} password").finish())
+    .post("/join", json.object().put("code", code).put("password", password_of(name)).finish())
 }
 
 // Invites someone, who then joins and signs in.
@@ -27,8 +32,20 @@ pub fn hire(admin: TestClient, name: Str, role: Str) -> TestClient {
   signed_in(name)
 }
 
-pub fn dismiss(admin: TestClient, person: TestClient) {
-  expect admin.delete("/people/{person.get("/me").text_at("id")}").status() == 204
+// Dismisses someone who has joined, or has only been invited.
+pub fn dismiss(admin: TestClient, name: Str) {
+  expect admin.delete(person_path(admin, name)).status() == 204
+}
+
+pub fn person_path(reader: TestClient, name: Str) -> Text {
+  shown = reader.get("/people")
+  for at in 0..shown.int_at("people.size") {
+    if shown.text_at("people.{at}.name") == name {
+      return "/people/{shown.text_at("people.{at}.id")}"
+    }
+  }
+
+  panic("nobody has that name")
 }
 
 // Ten bars. The two flutes share staff 1, and the piano has staves 2 and 3.

@@ -483,7 +483,7 @@ test "the server agrees with pencil and paper" with scenarios {
       // desk.
       if order.who != :ada and (number % 8 == 7 or order.job is :agree(2)) {
         (who, name) = (order.who, "new{number}")
-        dismiss(admin, clients[Int(who)])
+        dismiss(admin, papers[0].name_of(who))
         clients[Int(who)] = hire(admin, name, who.role)
         for edit paper in papers { paper.successors[who] = name }
       }

@@ -210,7 +210,7 @@ test "an agreement is marked once its proofreader is dismissed, and can be undon
     expect tim.post("{path}/close", seen(3)).status() == 200
     expect tim.post("{o.score}/parts/1/agree", seen(4)).status() == 200
     expect not has_mark(o.agree(2), 1)
-    dismiss(o.editor, tim)
+    dismiss(o.editor, "tim")
 
     shown = o.editor.get(o.score)
     expect shown.int_at("revision") == 6 and shown.text_at("parts.0.agreed.by") == "tim"
@@ -230,13 +230,13 @@ test "a marked agreement still counts, and a released score has no marks" {
   with_office(duet, o => {
     tim = hire(o.editor, "tim", "proofreader")
     expect tim.post("{o.score}/parts/1/agree", seen(1)).status() == 200
-    dismiss(o.editor, tim)
+    dismiss(o.editor, "tim")
     agreed = o.agree(2)
     expect has_mark(agreed, 1) and not has_mark(agreed, 2)
 
     printed = o.release()
     expect printed.int_at("revision") == 4 and not printed.contains("by_dismissed")
-    dismiss(o.editor, o.proofreader)
+    dismiss(o.editor, "pia")
     expect o.editor.get(o.score).body == printed.body
   })
 }

@@ -148,6 +148,31 @@ test "a new password ends the old sessions" {
   })
 }
 
+test "a change of password needs the old one and a good new one, or it ends no session" {
+  with_office(o => {
+    for (body, outcome) in [
+      (`{"old_password":"a wrong guess","password":"a better one"}`, "403 bad_password"),
+      (`{"old_password":"pia password","password":"short"}`, "400 bad_password"),
+    ] {
+      expect refusal(o.proofreader.post("/me/password", body)) == outcome
+      expect o.proofreader.get("/me").status() == 200
+    }
+  })
+}
+
+test "each person keeps their latest 20 tokens" {
+  with_office(o => {
+    var sessions: List<TestClient> = [o.engraver]
+    for _ in 0..19 { sessions.push(signed_in("eno")) }
+    for session in sessions { expect session.get("/me").status() == 200 }
+
+    sessions.push(signed_in("eno"))
+    for at, session in sessions {
+      expect session.get("/me").status() == if at == 0 { 401 } else { 200 }
+    }
+  })
+}
+
 // Restarts the server with these settings.
 fn start_with(name: Str, password: Str? = none) {
   start(["ADMIN_NAME={name}", "ADMIN_PASSWORD={password else password_of(name)}"])
@@ -239,6 +264,14 @@ test "a start with an admin's name, or with none, dismisses nobody and brings no
   expect_nobody_changes(() => { expect try_start(name, password) is none })
 }
 
+test "a start with another password doesn't reset the admin's" {
+  with_server(() => {
+    expect try_start("ada", "another password") is none
+    expect office.log_in("ada", "another password").status() == 401
+    expect office.log_in("ada").status() == 200
+  })
+}
+
 test "a start that can't add its new admin stops, says which setting is wrong, and changes nobody" {
   (name, password, setting) = each(
     ("eno", "a long password", "ADMIN_NAME"),
@@ -246,12 +279,18 @@ test "a start that can't add its new admin stops, says which setting is wrong, a
     ("eve", "a long password", "ADMIN_NAME"),
     ("zed", "a long password", "ADMIN_NAME"),
     ("cyd ", "a long password", "ADMIN_NAME"),
+    ("  ", "a long password", "ADMIN_NAME"),
+    ("x".repeat(65), "a long password", "ADMIN_NAME"),
+    ("eno", "short", "ADMIN_NAME"),
     ("cyd", "short", "ADMIN_PASSWORD"),
     ("cyd", "", "ADMIN_PASSWORD"),
     ("cyd", "password", "ADMIN_PASSWORD"),
   )
   expect_nobody_changes(() => {
-    expect try_start(name, password)?.contains(setting) == true
+    since = checkpoint()
+    message = try_start(name, password) else panic("it serves")
+    expect since.exit_codes().last() == 2
+    expect ["ADMIN_NAME", "ADMIN_PASSWORD"].all(it => message.contains(it) == (it == setting))
     expect try_start("", "") is none
   })
 }

@@ -30,6 +30,26 @@ test "a correction needs a proofreader, and a place that's in the score" {
   })
 }
 
+test "a correction's text and a step's note have 1 to 4,000 characters" {
+  with_office(duet, o => {
+    (list, body) = ("{o.score}/corrections", finding([1], 4, 6))
+    for text in [" ", "é".repeat(4_001)] {
+      reply = o.proofreader.post(list, body.replace("F should be F sharp", text))
+      expect refusal(reply) == "400 bad_request" and reply.text_at("field") == "text"
+    }
+
+    raised = o.proofreader.post(list, body.replace("F should be F sharp", "é".repeat(4_000)))
+    expect raised.status() == 201
+    for note in ["", "é".repeat(4_001)] {
+      noted = json.object().put("revision", 2).put("note", note).finish()
+      reply = o.engraver.post("{list}/{raised.text_at("id")}/resolve", noted)
+      expect refusal(reply) == "400 bad_request" and reply.text_at("field") == "note"
+    }
+
+    expect o.revision() == 2
+  })
+}
+
 test "bars that are the wrong way round are refused for that" {
   with_office(duet, o => {
     path = "{o.score}/corrections"
@@ -66,6 +86,50 @@ test "corrections are listed by score, part and staff" {
     other = "/scores/{o.editor.post("/scores", trio).text_at("id")}"
     expect o.editor.get("{other}/corrections").int_at("items.size") == 0
     expect o.editor.get(o.raise([1], 1, 1).replace(o.score, other)).status() == 404
+  })
+}
+
+// A field of each item on a page.
+fn numbers_at(page: scenarios.Reply, field: Str) -> List<Int> {
+  List.filled_by(page.int_at("items.size"), at => page.int_at("items.{at}.{field}"))
+}
+
+test "corrections and events come 50 to a page, and a filter carries on to the next" {
+  with_office(duet, o => {
+    for revision in 2..=52 {
+      _ = o.raise([if revision is 2 | 27 | 52 { 2 } else { 1 }], 1, 1)
+    }
+
+    pages: List<(Text, Text, List<Int>, List<Int>)> = [
+      ("corrections?", "raised.revision", List.filled_by(50, at => at + 2), [52]),
+      ("history?", "revision", List.filled_by(50, at => at + 1), [51, 52]),
+      ("corrections?staff=2&limit=2", "raised.revision", [2, 27], [52]),
+    ]
+    for (list, field, on_first, on_second) in pages {
+      first = o.editor.get("{o.score}/{list}")
+      second = o.editor.get("{o.score}/{list}&from={first.text_at("next")}")
+      expect numbers_at(first, field) == on_first and numbers_at(second, field) == on_second
+      expect second.json_at("next") == "null"
+    }
+  })
+}
+
+test "a list leaves out an empty filter, and refuses a bad one" {
+  with_office(duet, o => {
+    _ = o.raise([1], 4, 6)
+    list = "{o.score}/corrections"
+    expect o.editor.get("{list}?staff=&part=").int_at("items.size") == 1
+    for (target, outcome) in [
+      ("{list}?staff=3", "400 no_such_staff"),
+      ("{list}?part=3", "404 not_found"),
+      ("{list}?limit=0", "400 bad_request"),
+      ("{list}?limit=201", "400 bad_request"),
+      ("{list}?staff=1&staff=2", "400 bad_request"),
+      ("/scores/none/corrections", "404 not_found"),
+      ("/scores/none/corrections?x=1", "400 unknown_name"),
+    ] {
+      expect refusal(o.editor.get(target)) == outcome
+    }
   })
 }
 
@@ -215,6 +279,37 @@ test "a correction's history has its own steps, with their notes" {
     expect events.int_at("items.size") == 2 and events.text_at("items.1.by") == "eno"
     expect events.text_at("items.1.change.type") == "resolved"
     expect events.text_at("items.1.change.note") == "Sharpened"
+  })
+}
+
+test "each kind of event has its own fields" {
+  with_office(duet, o => {
+    path = o.raise([1], 4, 6)
+    _ = o.engraver.post("{path}/resolve", `{"revision":2,"note":"Sharpened"}`)
+    _ = o.step(path, "reopen")
+    _ = o.extend(path, [2])
+    for step in ["resolve", "close"] { _ = o.step(path, step) }
+    for kind in ["insert", "delete"] { _ = o.edit_bars(kind, 2, 2) }
+    for part in [1, 2] { _ = o.agree(part) }
+    _ = o.release()
+
+    (events, id) = (o.editor.get("{o.score}/history"), o.editor.get(path).text_at("id"))
+    for at, change in [
+      `{"type":"created","bars":8}`,
+      `{"type":"raised","correction":"ID","staff":1,"bars":{"first":4,"last":6}}`,
+      `{"type":"resolved","correction":"ID","note":"Sharpened"}`,
+      `{"type":"reopened","correction":"ID"}`,
+      `{"type":"extended","correction":"ID","staves":[2]}`,
+      `{"type":"resolved","correction":"ID","staves":[1,2]}`,
+      `{"type":"closed","correction":"ID","staves":[1,2]}`,
+      `{"type":"bars_inserted","first":2,"last":3}`,
+      `{"type":"bars_deleted","first":2,"last":3}`,
+      `{"type":"agreed","part":1}`,
+      `{"type":"agreed","part":2}`,
+      `{"type":"released"}`,
+    ] {
+      expect events.json_at("items.{at}.change").replace(id, "ID") == change
+    }
   })
 }
 

@@ -40,6 +40,28 @@ test "an outline has to make sense" {
   })
 }
 
+data SentPart is Json { name: Text, staves: List<Int> }
+
+fn outline(title: Str, staff_count: Size, part_count: Size) -> Text {
+  every_staff = List.filled_by(min(staff_count, 200), at => at + 1)
+  json.object()
+    .put("title", title)
+    .put("bars", 8)
+    .put("staves", List.filled_by(staff_count, at => "Staff {at + 1}"))
+    .put("parts", List.filled(part_count, SentPart { name: "Tutti", staves: every_staff }))
+    .finish()
+}
+
+test "a score has up to 200 staves, 200 parts and 200 characters in its title" {
+  with_office(o => {
+    for bad in [outline("é".repeat(201), 2, 2), outline("Air", 201, 2), outline("Air", 2, 201)] {
+      expect refusal(o.editor.post("/scores", bad)) == "400 bad_request"
+    }
+
+    expect o.editor.post("/scores", outline("é".repeat(200), 200, 200)).status() == 201
+  })
+}
+
 test "scores are listed in pages, oldest first" {
   with_office(o => {
     _ = o.editor.post("/scores", trio.replace("Trio", "Encore"))

@@ -226,6 +226,26 @@ test "an agreement is marked once its proofreader is dismissed, and can be undon
   })
 }
 
+test "a retry gets its first reply, even after a dismissal and a restart" {
+  with_office(duet, o => {
+    tim = hire(o.editor, "tim", "proofreader")
+    expect tim.post("{o.score}/parts/1/agree", seen(1)).status() == 200
+    (keyed, agree) =
+      (o.proofreader.with_header("idempotency-key", "oboe"), "{o.score}/parts/2/agree")
+    first = keyed.post(agree, seen(2))
+    dismiss(o.editor, "tim")
+    kill()
+    start([])
+
+    retried = keyed.post(agree, seen(2))
+    expect retried.status() == 200 and retried.body == first.body
+    expect not has_mark(retried, 1) and has_mark(o.editor.get(o.score), 1)
+    expect refusal(keyed.post(agree, seen(3))) == "409 key_reused"
+    expect refusal(o.proofreader.post(agree, seen(2))) == "409 already_agreed"
+    expect o.revision() == 3
+  })
+}
+
 test "a marked agreement still counts, and a released score has no marks" {
   with_office(duet, o => {
     tim = hire(o.editor, "tim", "proofreader")

@@ -1,5 +1,5 @@
 // A service that tracks corrections to musical scores until they're fit to print. NOTES.md lists
-// what must always hold, and `State.rules` in state.stet holds every change to it.
+// what must always hold, and `State.rules` in rules.stet holds every change to it.
 
 import cores
 import settings

@@ -41,7 +41,8 @@ fn duet() -> Score {
 
 test "only an editor creates a score" {
   score = duet()
-  expect broken_rule(office(), each("pia", "eno", ""), state => state.scores.insert("s", score))
+  user_id = each("pia", "eno", "")
+  expect broken_rule(office(), user_id, state => state.add_score(by(user_id), "s", score, 8))
     == "only an editor creates a score"
 }
 
@@ -138,7 +139,12 @@ test "a correction is never removed, moved or reworded" {
   rule = "a correction is never removed, moved or reworded"
   expect rule_against("pia", slip(:open), none) == rule
   expect rule_against("pia", slip(:open), slip(:open, bar: 2)) == rule
+}
+
+test "a correction never loses a staff" {
+  rule = "a correction never loses a staff"
   expect rule_against("pia", slip(:open), slip(:open, staff: 2)) == rule
+  expect rule_against("pia", slip(:open), slip(:open, staff: 2), extension_to([2]), [2]) == rule
   expect rule_against("pia", on_both((:open, 1), (:open, 1)), slip(:open)) == rule
 }
 
@@ -205,15 +211,11 @@ fn rule_against_revision(
   broken_rule(before, user_id, state => revise(edit state, user_id, make_edit, told))
 }
 
-test "a score keeps its staves, and each part keeps its share of them" {
-  rule = "a score keeps its staves, and each part keeps its share of them"
+test "a score's title, staves and parts never change" {
+  rule = "a score's title, staves and parts never change"
   expect rule_against_revision(with_duet(), "edda", score => score.parts.truncate(1)) == rule
   expect rule_against_revision(with_duet(), "edda", score => score.parts[1].staves = [1]) == rule
   expect rule_against_revision(with_duet(), "edda", score => score.staves.push("Harp")) == rule
-}
-
-test "a score and its parts are never renamed" {
-  rule = "a score and its parts are never renamed"
   expect rule_against_revision(with_duet(), "edda", score => score.title = "Solo") == rule
   expect rule_against_revision(with_duet(), "edda", score => score.parts[1].name = "Oboe") == rule
 }
@@ -237,13 +239,7 @@ test "only a proofreader agrees a part" {
 test "a change cancels the agreement on every part that it touches" {
   rule = "a change cancels the agreement on every part that it touches"
   expect rule_against_new_bar("eno", score => score.renumbered_in = 2) == rule
-
-  var agreed = with_duet()
-  revise(edit agreed, "pia", score => score.parts[0].agreement = signed)
-  expect rule == broken_rule(agreed, "pia", state => {
-    state.corrections.insert(("s", "c"), slip(:open))
-    revise(edit state, "pia", score => score.parts[0].changed_in = 3)
-  })
+  expect rule_against_raising((score, _) => score.parts[0].agreement = signed) == rule
 }
 
 test "a part is only agreed with all of its corrections closed" {
@@ -305,8 +301,11 @@ test "a score never forgets when its bars or a part changed" {
   rule = "a score never forgets when its bars or a part changed"
   var renumbered = with_duet()
   revise(edit renumbered, "eno", note_new_bar)
-  expect rule_against_revision(renumbered, "pia", score => score.renumbered_in = 1) == rule
-  expect rule_against_revision(renumbered, "pia", score => score.parts[1].changed_in = 1) == rule
+  forgets_bars = each(true, false)
+  expect rule == rule_against_revision(renumbered, "pia", score => {
+    score.parts[1].agreement = Stamp { ..signed, revision: 3 }
+    if forgets_bars { score.renumbered_in = 1 } else { score.parts[1].changed_in = 1 }
+  })
 }
 
 fn bar_range(first: Int, last: Int) -> Span { Span { first, last } }
@@ -450,8 +449,6 @@ test "a correction gains a staff only when a proofreader extends it" {
   expect rule_against("pia", was, now, extension_to([2]), [2]) == ""
   expect rule_against(each("eno", "edda"), was, now, extension_to([2]), [2]) == rule
   expect rule_against("pia", slip(:open), on_both((:open, 2), (:open, 2))) == rule
-  expect rule_against("pia", slip(:open), slip(:open, staff: 2), extension_to([2]), [2])
-    == "a correction is never removed, moved or reworded"
 }
 
 test "an extension opens just the staves that its event lists, and touches just their parts" {

@@ -82,7 +82,9 @@ pub fn Correction.unclosed_staves(self) -> BitSet {
   unclosed
 }
 
-// The `staves` of an event in which these were raised or took a step.
+// The `staves` of an event in which these were raised or took a step. It's left out while the
+// correction has just one, and `Change.is_on` makes up for that. An extension always leaves it with
+// several, so its event and all that follow have their lists.
 pub fn Correction.listing(self, staves: [StaffNumber]) -> List<StaffNumber>? {
   if @staves.size > 1 { some(copy staves) } else { none }
 }
@@ -130,7 +132,8 @@ pub spec fn Progress.can_take(self, step: Step) -> Bool {
   (step, @status) is (:resolve, :open) | (:close, :resolved) | (:reopen, :resolved | :closed)
 }
 
-// When it was raised, or last took a step on one of the named staves. With none named, all count.
+// When it was raised, or when one of the named staves was last added by an extension or took a
+// step. With none named, all count.
 pub fn Correction.changed_in(self, named: StaffList?) -> Revision {
   claim every seen: Int {
     (result <= seen)

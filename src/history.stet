@@ -12,7 +12,8 @@ pub data Stamp { revision: Revision, by: Text, at: Moment }
 pub data Creation { bars: Int }
 
 // In these two, `staves` is those that were raised or took the step, in ascending order. It's none
-// if the correction had just one staff at the time. A raising's `staff` is the lowest.
+// if the correction had just one staff at the time (`Correction.listing`), so read it by
+// `Change.is_on`. A raising's `staff` is the lowest.
 pub data Raising { correction: Text, staff: Int, staves: List<StaffNumber>? = none, bars: Span }
 pub data Handling { correction: Text, staves: List<StaffNumber>? = none, note: Text? }
 
@@ -46,25 +47,25 @@ pub fn Change.correction(self) -> Text? {
   }
 }
 
-pub fn Change.listed_staves(self) -> List<StaffNumber>? {
+// The list as it's saved. To know which staves the event is on, ask `is_on`.
+pub fn Change.listed_staves(self) -> [StaffNumber]? {
   match self {
-    :raised(raising) => raising.staves
+    :raised(raising) => try raising.staves
     :extended(extension) => extension.staves
-    :resolved(handling) | :closed(handling) | :reopened(handling) => handling.staves
+    :resolved(handling) | :closed(handling) | :reopened(handling) => try handling.staves
     :created(_) | :bars_inserted(_) | :bars_deleted(_) | :agreed(_) | :released => none
   }
 }
 
-// Whether this staff was raised, was added or took its step. An event with no list doesn't say
-// which staff it was for, so it's taken to be on any that were added later too.
+// Whether this staff of the event's correction was raised, was added or took its step.
+//
+// An event with no list is on every staff. That's exact when it's saved, since the correction then
+// has only one (`audit.lists_own_staves`). After an extension it takes in the added staves too. But
+// only the proofs ask about old events, to find those that outdate a request, and counting too many
+// can only make them stricter.
 pub fn Change.is_on(self, staff: StaffNumber) -> Bool {
-  match self {
-    :raised(raising) => raising.staves?.has(staff) else true
-    :extended(extension) => extension.staves.has(staff)
-    :resolved(handling) | :closed(handling) | :reopened(handling) =>
-      handling.staves?.has(staff) else true
-    :created(_) | :bars_inserted(_) | :bars_deleted(_) | :agreed(_) | :released => false
-  }
+  listed = @listed_staves() else return @correction() is not none
+  listed.has(staff)
 }
 
 pub data Event {
@@ -81,4 +82,12 @@ pub spec fn Event.cuts(self, anchor: Anchor) -> Bool {
   if @change is not :bars_deleted(_) { return false }
   deleted = @deleted_bars else return true
   deleted.overlaps(anchor)
+}
+
+test "an event is on the staves that it lists, or with no list on all of its correction's" {
+  unlisted = Handling { correction: "c", note: none }
+  expect Change.closed(unlisted).is_on(each(1, 2))
+  listed = Change.closed(Handling { ..unlisted, staves: [2] })
+  expect listed.is_on(2) and not listed.is_on(1)
+  expect not Change.released.is_on(1)
 }

@@ -12,9 +12,12 @@ import server/saved_state
 import ./accounts
 import ./bar_routes
 import ./correction_routes
+import ./extend_routes
+import ./raise_routes
 import ./score_routes
 import ./sign_off_routes
 import ./state { database }
+import ./step_routes
 
 fn add_routes(edit router: http.Router<Text>) {
   // Either permission would let a request dismiss an admin.
@@ -24,6 +27,9 @@ fn add_routes(edit router: http.Router<Text>) {
   accounts.add_routes(edit router)
   score_routes.add_routes(edit router)
   correction_routes.add_routes(edit router)
+  raise_routes.add_routes(edit router)
+  extend_routes.add_routes(edit router)
+  step_routes.add_routes(edit router)
   bar_routes.add_routes(edit router)
   sign_off_routes.add_routes(edit router)
   router.health("/healthz", () => true)

@@ -190,6 +190,12 @@ pub fn State.cut_after(self, score_id: Str, anchor: Anchor, seen: Revision) -> I
   none
 }
 
+pub fn State.check_no_bars_lost(self, score_id: Str, correction: Correction, seen: Revision) {
+  if @cut_after(score_id, correction.finding.anchor, seen) is some(revision) {
+    fail error.conflict("it lost bars in revision {revision}, so look again", code: "stale")
+  }
+}
+
 pub fn State.add_score(edit self, tx: Tx, id: Str, take score: Score, bars: BarCount) {
   event = Event { by: tx.user_id, at: tx.now, change: :created(Creation { bars }) }
   @history.insert((id, score.revision), event)

@@ -1,0 +1,98 @@
+// Extending a correction to more staves.
+import json { Json }
+import server/http { Request, Response, SignedIn }
+import server/saved_state { Tx }
+import server/verbs { Verbs }
+import ./access
+import ./audit
+import ./correction { Remark }
+import ./history { Extension, Revision }
+import ./score { StaffList, StaffNumber }
+import ./state { database, State }
+import ./views
+
+pub fn add_routes(edit router: http.Router<Text>) {
+  router.write("POST /scores/:id/corrections/:correction_id/extend", extend)
+}
+
+data MoreStaves is Json { revision: Revision, staves: StaffList, note: Remark? = none }
+
+fn extend(
+  caller: SignedIn<Text>,
+  request: Request,
+  id: Str,
+  correction_id: Str,
+  more: MoreStaves,
+) -> Response {
+  database.write(request, caller, (state, tx) => {
+    access.permit(state, tx, :extend)
+    extend_correction(edit state, tx, id, correction_id, more)
+    http.json_of(200, views.find_correction(state, id, correction_id))
+  })
+}
+
+spec fn can_extend(state: State, id: Str, correction_id: Str, more: MoreStaves) -> Bool {
+  state.scores.row(id) is some(score)
+    and score.released is none
+    and state.corrections.row((id, correction_id)) is some(correction)
+    and (every staff in more.staves { staff <= score.staves.size })
+    and (every on in correction.staves { not more.staves.has(on.staff) })
+    and correction.finding.raised.revision <= more.revision <= score.revision
+    and every revision: Int {
+      if revision > more.revision and state.history.row((id, revision)) is some(event) {
+        not event.cuts(correction.finding.anchor)
+      }
+    }
+}
+
+fn extend_correction(edit state: State, tx: Tx, id: Str, correction_id: Str, more: MoreStaves) {
+  claim succeeds == can_extend(old state, id, correction_id, more)
+
+  // The event is what was asked for, and the rules hold the correction to the event.
+  claim if succeeds {
+    audit.new_event(old state, state, id) is some(event)
+      and event.seen == more.revision
+      and event.change is :extended(told)
+      and told.correction == correction_id
+      and told.note == more.note
+      and every staff: StaffNumber { told.staves.has(staff) == more.staves.has(staff) }
+  }
+
+  var score = state.score_to_change(id), correction = state.correction(id, correction_id)
+  score.check_seen(more.revision, correction.finding.raised.revision)
+  state.check_no_bars_lost(id, correction, more.revision)
+  staves = more.staves.sorted()
+  spec earlier = score
+  spec was = correction
+  score.touch_staves(staves)
+  correction.extend(staves, score.revision)
+
+  // For the rules' proofs: the added staves are the event's, and their parts are touched.
+  prove every at in 1..staves.size { staves[at - 1] < staves[at] }
+  prove correction.staves.size > 1
+  prove every on in correction.staves {
+    if staves.has(on.staff) {
+      was.progress_on(on.staff) is none and on.status is :open and on.changed_in == score.revision
+    } else {
+      was.staves.has(on) and was.progress_on(on.staff) == on
+    }
+  }
+
+  prove every on in correction.staves {
+    every part in score.parts {
+      if staves.has(on.staff) and part.staves.has(on.staff) {
+        part.agreement is none and part.changed_in == score.revision
+      }
+    }
+  }
+
+  prove every at, part in score.parts {
+    part.staves == earlier.parts[at].staves
+      and (part.changed_in == score.revision or part.changed_in == earlier.parts[at].changed_in)
+      and (part.agreement is none or part.agreement == earlier.parts[at].agreement)
+  }
+
+  extension = Extension { correction: correction_id, staves, note: more.note }
+  state.corrections.put((id, correction_id), correction)
+  state.record(tx, id, score, :extended(extension), more.revision)
+}

@@ -1,37 +1,17 @@
 // Looking corrections up. raise_routes, extend_routes and step_routes change them.
 import bitset { BitSet }
+import format
 import server/http { Later, Request, SignedIn }
 import server/verbs { Verbs }
 import ./correction { Progress, Status }
 import ./query
 import ./score { PartNumber, StaffNumber }
 import ./state { database }
-import ./views { CorrectionView, EventView, Page, PageSize, Paging }
+import ./views { CorrectionView, Page, Paging }
 
 pub fn add_routes(edit router: http.Router<Text>) {
   router.read("GET /scores/:id/corrections", list)
   router.read("GET /scores/:id/corrections/:correction_id", show)
-  router.read("GET /scores/:id/corrections/:correction_id/history", show_history)
-}
-
-fn show_history(
-  _: SignedIn<Text>,
-  request: Request,
-  id: Str,
-  correction_id: Str,
-  sent: Later<Paging>,
-) -> Page<EventView> {
-  paging = query.read_strict(request, sent)
-  database.read(request, state => {
-    _ = state.correction(id, correction_id)
-    events = state.history.all_with_key(it => it.correction, correction_id)
-    page = events.page(
-      paging.from,
-      paging.limit,
-      ((_, revision), event) => views.event_view(state, revision, event),
-    )
-    Page { items: page.items, next: page.next }
-  })
 }
 
 fn show(_: SignedIn<Text>, request: Request, id: Str, correction_id: Str) -> CorrectionView {
@@ -42,8 +22,7 @@ data Wanted is http.Query {
   part: PartNumber? = none,
   staff: StaffNumber? = none,
   status: List<Status> = [],
-  from: Text = "",
-  limit: PageSize = 50,
+  paging: format.Flat<Paging>,
 }
 
 // `in_part` is the staves of the part that's wanted, if one is.
@@ -55,6 +34,7 @@ fn Wanted.passes(self, on: Progress, in_part: BitSet?) -> Bool {
 
 fn list(_: SignedIn<Text>, request: Request, id: Str, sent: Later<Wanted>) -> Page<CorrectionView> {
   wanted = query.read_strict(request, sent)
+  paging = wanted.paging.value
   database.read(request, state => {
     score = state.score(id)
     bars = state.bars_of(id)
@@ -62,7 +42,7 @@ fn list(_: SignedIn<Text>, request: Request, id: Str, sent: Later<Wanted>) -> Pa
     if wanted.staff is some(staff) { score.check_staff(staff) }
     page = state.corrections.all()
       .under(id)
-      .page(wanted.from, wanted.limit, ((_, correction_id), correction) => {
+      .page(paging.from, paging.limit, ((_, correction_id), correction) => {
         if not correction.staves.any(on => wanted.passes(on, in_part)) { return none }
         views.correction_view(state, score, bars, correction_id, correction)
       })

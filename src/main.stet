@@ -13,6 +13,7 @@ import ./accounts
 import ./bar_routes
 import ./correction_routes
 import ./extend_routes
+import ./history_routes
 import ./raise_routes
 import ./score_routes
 import ./sign_off_routes
@@ -32,6 +33,7 @@ fn add_routes(edit router: http.Router<Text>) {
   step_routes.add_routes(edit router)
   bar_routes.add_routes(edit router)
   sign_off_routes.add_routes(edit router)
+  history_routes.add_routes(edit router)
   router.health("/healthz", () => true)
 }
 

@@ -8,12 +8,11 @@ import ./bars { BarCount }
 import ./query
 import ./score { max_parts, max_staves, Name, Part, Score, StaffNumber }
 import ./state { State, database }
-import ./views { EventView, Page, Paging, ScoreView }
+import ./views { Page, Paging, ScoreView }
 
 pub fn add_routes(edit router: http.Router<Text>) {
   router.read("GET /scores", list)
   router.read("GET /scores/:id", show)
-  router.read("GET /scores/:id/history", show_history)
 
   // The largest outline is more than the usual body.
   router.with(http.Options { max_body: 2_000_000 }, group => group.write("POST /scores", create))
@@ -77,23 +76,6 @@ fn list(_: SignedIn<Text>, request: Request, sent: Later<Paging>) -> Page<Summar
       id,
       title: score.title,
       is_released: score.released is not none,
-    })
-
-    Page { items: page.items, next: page.next }
-  })
-}
-
-fn show_history(
-  _: SignedIn<Text>,
-  request: Request,
-  id: Str,
-  sent: Later<Paging>,
-) -> Page<EventView> {
-  paging = query.read_strict(request, sent)
-  database.read(request, state => {
-    _ = state.score(id)
-    page = state.history.all().under(id).page(paging.from, paging.limit, ((_, revision), event) => {
-      views.event_view(state, revision, event)
     })
 
     Page { items: page.items, next: page.next }

@@ -71,14 +71,3 @@ test "scores are listed in pages, oldest first" {
     expect second.json_at("next") == "null"
   })
 }
-
-test "a score's history begins with who created it" {
-  with_office(o => {
-    _ = o.editor.post("/scores", trio)
-    events = o.engraver.get("{o.score}/history")
-    expect events.int_at("items.size") == 1 and events.int_at("items.0.revision") == 1
-    expect events.text_at("items.0.by") == "ada"
-      and events.text_at("items.0.change.type") == "created"
-    expect o.engraver.get("/scores/other/history").status() == 404
-  })
-}

@@ -157,7 +157,7 @@ pub fn event_view(state: State, revision: Int, event: Event) -> EventView {
   }
 }
 
-pub type PageSize = Int where 1 <= it <= 200
+type PageSize = Int where 1 <= it <= 200
 pub data Paging { from: Text = "", limit: PageSize = 50 }
 pub Paging is http.Query
 

@@ -1,5 +1,4 @@
 // What a score's history holds. Each change to a score makes one revision and one event.
-import json { Json }
 import ./bars { Anchor }
 import ./score { StaffNumber }
 import ./spans { Span }
@@ -34,8 +33,6 @@ pub type Change =
   | agreed(Agreement)
   | released
   | extended(Extension)
-
-pub Change is Json { tag = :member("type") }
 
 // The id of the correction that it's about.
 pub fn Change.correction(self) -> Text? {

@@ -1,12 +1,12 @@
 // What clients are sent. These have their own types, so that what's stored can change without
-// changing the API.
+// changing the API. They reuse only plain values, such as a `Span` or a `Status`.
 import json { Json }
 import server/http
 import server/members { Members }
 import ./bars { Bars }
 import ./correction { Correction, Status }
-import ./history { Change, Event, Stamp }
-import ./score { Score }
+import ./history { Change, Event, Extension, Handling, Raising, Stamp }
+import ./score { Score, StaffNumber }
 import ./spans { covers, Span }
 import ./state { State }
 
@@ -139,11 +139,51 @@ pub fn correction_view(
   }
 }
 
+data CreationView { bars: Int }
+data RaisingView { correction: Text, staff: Int, staves: List<StaffNumber>?, bars: Span }
+data HandlingView { correction: Text, staves: List<StaffNumber>?, note: Text? }
+data AgreeingView { part: Int }
+
+type ChangeView =
+  | created(CreationView)
+  | raised(RaisingView)
+  | extended(HandlingView)
+  | resolved(HandlingView)
+  | closed(HandlingView)
+  | reopened(HandlingView)
+  | bars_inserted(Span)
+  | bars_deleted(Span)
+  | agreed(AgreeingView)
+  | released
+
+ChangeView is Json { tag = :member("type") }
+
+fn handling_view(handling: Handling) -> HandlingView {
+  HandlingView { correction: handling.correction, staves: handling.staves, note: handling.note }
+}
+
+fn change_view(change: Change) -> ChangeView {
+  match change {
+    :created(creation) => :created(CreationView { bars: creation.bars })
+    :raised(Raising { correction, staff, staves, bars }) =>
+      :raised(RaisingView { correction, staff, staves, bars })
+    :extended(Extension { correction, staves, note }) =>
+      :extended(HandlingView { correction, staves, note })
+    :resolved(handling) => :resolved(handling_view(handling))
+    :closed(handling) => :closed(handling_view(handling))
+    :reopened(handling) => :reopened(handling_view(handling))
+    :bars_inserted(span) => :bars_inserted(span)
+    :bars_deleted(span) => :bars_deleted(span)
+    :agreed(agreement) => :agreed(AgreeingView { part: agreement.part })
+    :released => :released
+  }
+}
+
 pub data EventView is Json {
   revision: Int,
   by: Text,
   at: Moment,
-  change: Change,
+  change: ChangeView,
   canceled_agreements: List<Int>,
 }
 
@@ -152,7 +192,7 @@ pub fn event_view(state: State, revision: Int, event: Event) -> EventView {
     revision,
     by: state.person(event.by).name,
     at: event.at,
-    change: event.change,
+    change: change_view(event.change),
     canceled_agreements: event.canceled_agreements,
   }
 }

@@ -1,21 +1,16 @@
 // Who works here, and signing in. Nobody joins by themselves: the admin invites each person to a
-// role, and hands them a code with which they choose their own password.
+// role, and hands them a code with which they choose their own password. admins.stet adds the
+// admin.
 import error
 import json { Json }
-import settings
-import system
 import server/account
 import server/auth
 import server/http { Anyone, Created, NoLimit, Reply, Request, Response, SignedIn, Staff }
 import server/members
 import server/password_reset
-import server/saved_state { Draft, Tx }
 import server/verbs { Verbs }
 import ./people { Person, Role }
 import ./state { database, State }
-
-// The admin's rank in server/members, which lets them use the routes that take a `Staff`.
-pub const admin_rank = 1
 
 pub fn add_routes(edit router: http.Router<Text>) {
   router.read("GET /me", show_me)
@@ -30,95 +25,6 @@ pub fn add_routes(edit router: http.Router<Text>) {
     group.write("POST /login", log_in)
     group.write("POST /me/password", change_password)
   })
-}
-
-// Adds the editor whom ADMIN_NAME and ADMIN_PASSWORD describe, unless there's no name or it's that
-// of an admin, past or present. The same change dismisses every earlier admin, so both happen or
-// neither does. If neither does, this fails, and the server mustn't start.
-pub fn add_admin() {
-  name = settings.text("ADMIN_NAME") else ""
-
-  // An earlier build could add an admin with a garbled name. If that's what was set, the library
-  // would garble it again, and take it for a new one.
-  if name.exact_bytes().utf8() is some(typed) and typed != name and is_admin(typed) { return }
-
-  is_new = not name.is_empty() and not is_admin(name)
-  if is_new { check_new_admin(name) }
-  members.add_admin_from_env_with(
-    "ADMIN_NAME",
-    "ADMIN_PASSWORD",
-    database,
-    role: admin_rank,
-    (Draft { state, tx }, admin) => {
-      state.people.insert(admin.id, Person { name: admin.name, role: :editor })
-      dismiss_other_admins(edit tx, admin.id)
-    },
-  )
-
-  // The library only logs a warning when it can't add an admin, as on a full disk.
-  if is_new and not is_admin(name) {
-    fail error.other("the admin in ADMIN_NAME couldn't be saved, so the server won't start")
-  }
-}
-
-// Whether they've been dismissed or not. This compares names as a login does.
-fn is_admin(name: Str) -> Bool { database.members().by_name(name)?.role == admin_rank }
-
-// Fails unless these settings could be added and then log in. It says which is wrong and why, which
-// the library doesn't tell its caller.
-fn check_new_admin(name: system.Setting) {
-  // A setting's text has private-use characters in place of bytes that aren't UTF-8, and in place
-  // of those same characters. The library would save that text, which isn't what a login sends.
-  typed = name.exact_bytes().utf8() else fail settings.invalid("ADMIN_NAME", "it isn't UTF-8")
-  if typed != name {
-    fail settings.invalid("ADMIN_NAME", "it has a private-use character that a setting can't hold")
-  }
-
-  if database.members().by_name(name) is not none {
-    fail settings.invalid(
-      "ADMIN_NAME",
-      "someone who isn't an admin has had it, or been invited by it",
-    )
-  }
-
-  if not account.is_visible_name(name) {
-    fail settings.invalid("ADMIN_NAME", "it has an invisible character, or a space at one end")
-  }
-
-  if name.size > 64 {
-    fail settings.invalid("ADMIN_NAME", "it's longer than 64 bytes")
-  }
-
-  if name.has('/') or name is "." | ".." {
-    fail settings.invalid("ADMIN_NAME", "it has a slash, or is just one or two dots")
-  }
-
-  // The first fails if it isn't UTF-8, which the second would blame on a control character.
-  _ = settings.parsed("ADMIN_PASSWORD", _ => some(true), "UTF-8")
-  _ = account.hash_env_password("ADMIN_PASSWORD", account.PasswordRules {})
-}
-
-// No admin outranks another, so this acts on the authority of whoever started the server.
-fn dismiss_other_admins(edit tx: Tx, successor: Str) {
-  claim before members.disable(_, id) { id != successor }
-  claim before members.disable(_, id) {
-    (old tx).members.list().items.any(member => member.id == id and member.role == admin_rank)
-  }
-
-  claim if succeeds {
-    every member in (old tx).members.list().items {
-      member.role != admin_rank
-        or member.id == successor
-        or members.disable(id: member.id) returned _
-    }
-  }
-
-  accounts = tx.members.list().items
-  for member in accounts {
-    if member.role == admin_rank and member.id != successor {
-      members.disable(edit tx, member.id, members.allowed_by_app(), database)
-    }
-  }
 }
 
 type Standing = invited | active | dismissed

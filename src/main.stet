@@ -10,6 +10,7 @@ import server/http
 import server/members
 import server/saved_state
 import ./accounts
+import ./admins
 import ./bar_routes
 import ./correction_routes
 import ./extend_routes
@@ -43,7 +44,7 @@ fn sign_in(request: http.SignInRequest) -> auth.SignIn<Text> {
 
 fn main() {
   // A start whose new admin wasn't added would leave the old one in charge.
-  claim before http.serve { accounts.add_admin returned _ }
+  claim before http.serve { admins.add_admin returned _ }
 
   system.private_file_modes()  // so that this machine's other users can't read what it saves
   host = settings.host("HOST") else "127.0.0.1"
@@ -51,13 +52,13 @@ fn main() {
   http_config = http.Config {
     max_body: 65_536,
     logged_params: ["id"],
-    staff_role: accounts.admin_rank,
+    staff_role: admins.admin_rank,
   }
 
   // Check the settings first, since opening the data may upgrade it, and that can't be undone.
   http_config.validate(host)
   with saved_state.Store = database.open() {
-    accounts.add_admin()
+    admins.add_admin()
     cores.each(config.core_count(port), _ => {
       http.serve(
         host,

@@ -38,11 +38,7 @@ spec fn can_extend(state: State, id: Str, correction_id: Str, more: MoreStaves) 
     and (every staff in more.staves { staff <= score.staves.size })
     and (every on in correction.staves { not more.staves.has(on.staff) })
     and correction.finding.raised.revision <= more.revision <= score.revision
-    and every revision: Int {
-      if revision > more.revision and state.history.row((id, revision)) is some(event) {
-        not event.cuts(correction.finding.anchor)
-      }
-    }
+    and state.is_uncut_after(id, correction.finding.anchor, more.revision)
 }
 
 fn extend_correction(edit state: State, tx: Tx, id: Str, correction_id: Str, more: MoreStaves) {

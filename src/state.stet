@@ -163,13 +163,18 @@ pub fn State.latest_event(self, score_id: Str) -> Event? {
   @history.get((score_id, try @scores.get(score_id)?.revision))
 }
 
-// The first revision after `seen` that deleted any of the anchor's bars.
-pub fn State.cut_after(self, score_id: Str, anchor: Anchor, seen: Revision) -> Int? {
-  claim (result is none) == every revision: Int {
+// Whether no revision after `seen` deleted any of the anchor's bars.
+pub spec fn State.is_uncut_after(self, score_id: Str, anchor: Anchor, seen: Revision) -> Bool {
+  every revision: Int {
     if revision > seen and @history.row((score_id, revision)) is some(event) {
       not event.cuts(anchor)
     }
   }
+}
+
+// The first revision after `seen` that deleted any of the anchor's bars.
+pub fn State.cut_after(self, score_id: Str, anchor: Anchor, seen: Revision) -> Int? {
+  claim (result is none) == @is_uncut_after(score_id, anchor, seen)
 
   // A proof can't tell which keys `after` leaves in a walk, so this tests each one itself.
   deletions = @history.all_with_key(it => it.deletions, score_id).keys()

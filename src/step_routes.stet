@@ -63,11 +63,7 @@ spec fn can_step(state: State, id: Str, correction_id: Str, step: Step, taken: S
       }
     })
     and correction.finding.raised.revision <= taken.revision <= score.revision
-    and every revision: Int {
-      if revision > taken.revision and state.history.row((id, revision)) is some(event) {
-        not event.cuts(correction.finding.anchor)
-      }
-    }
+    and state.is_uncut_after(id, correction.finding.anchor, taken.revision)
 }
 
 fn step_correction(

@@ -241,7 +241,7 @@ refusal, both scores after every request, and every history after a restart.
 
 src/state.tests breaks each of the checked rules on purpose, and test/largest.py runs the largest
 score through the built program. slow/worn.py, which is run by hand, checks that requests stay quick
-after 130,000 edits to a score's bars. test/upgrade.py starts the built program on data from an
+after 130,000 edits to a score's bars. test/upgrade_two_admins.py starts the built program on data from an
 earlier build, with two admins and a released score, test/upgrade_staves.py on data from when a
 correction had just one staff, and test/upgrade_extend.py on data from before one could be extended.
 test/admin_name.py starts it with a name that isn't UTF-8, on new data and on data where such a name

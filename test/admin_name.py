@@ -3,10 +3,7 @@
 
 The build of commit 127696e wrote garbled_admin.tar.xz. There a start with LATIN_1 replaced ada.
 """
-import os
-import tarfile
-
-from service import call, hire, log_in, refused_start, serving
+from service import call, hire, log_in, refused_start, serving, use_old_data
 
 LATIN_1 = b"Jos\xe9"
 GARBLED = "Jos\U0010fee9"  # how Stet reads those bytes
@@ -36,9 +33,7 @@ with serving("José"):
     assert standings(log_in("José"))["ada"] == "dismissed"
 
 # The settings that added a garbled admin still serve, and so does the name that they log in by.
-with tarfile.open(os.path.join(os.path.dirname(__file__), "garbled_admin.tar.xz")) as archive:
-    archive.extractall("garbled")
-os.environ["DATA"] = "garbled"
+use_old_data("garbled_admin")
 for name in [LATIN_1, GARBLED]:
     with serving(name):
         assert standings(log_in(GARBLED)) == {"ada": "dismissed", GARBLED: "active"}

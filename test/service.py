@@ -3,11 +3,26 @@ import http.client
 import json
 import os
 import subprocess
+import tarfile
 import time
 from contextlib import contextmanager
 
+HERE = os.path.dirname(os.path.abspath(__file__))
 PASSWORD = "a long password"
 slowest = {}
+
+
+def use_old_data(name):
+    """Has later starts use the data in NAME.tar.xz, which only an earlier build could write."""
+    with tarfile.open(os.path.join(HERE, f"{name}.tar.xz")) as archive:
+        archive.extractall(name)
+    os.environ["DATA"] = name
+
+
+def old_replies(name):
+    """What the build that wrote NAME.tar.xz showed of that data."""
+    with open(os.path.join(HERE, f"{name}.json")) as file:
+        return json.load(file)
 
 
 def launch(admin, password, stderr=None):
@@ -17,17 +32,13 @@ def launch(admin, password, stderr=None):
     return subprocess.Popen([os.environ["PROGRAM"]], env=env, stdout=subprocess.PIPE, stderr=stderr)
 
 
-def start(admin="ada", password=PASSWORD):
-    server = launch(admin, password)
-    assert server.stdout.readline(), "the server didn't start"
-    return server
-
-
 @contextmanager
-def serving(admin, password=PASSWORD):
-    server = start(admin, password)
+def serving(admin="ada", password=PASSWORD):
+    """Runs the server for the length of a `with` block, and then kills it, as a crash would."""
+    server = launch(admin, password)
     try:
-        yield
+        assert server.stdout.readline(), "the server didn't start"
+        yield server
     finally:
         server.kill()
         server.wait()
@@ -78,6 +89,20 @@ def read_score(token, score_id):
         "corrections": read_all(token, f"{path}/corrections"),
         "history": read_all(token, f"{path}/history"),
     }
+
+
+class Score:
+    """A new score, and its latest revision."""
+
+    def __init__(self, editor, outline):
+        created = call(editor, "POST", "/scores", outline)
+        self.path, self.revision = f"/scores/{created['id']}", created["revision"]
+
+    def change(self, token, path, **body):
+        """Names the latest revision, unless the body has another."""
+        reply = call(token, "POST", f"{self.path}/{path}", {"revision": self.revision, **body})
+        self.revision = reply["revision"]
+        return reply
 
 
 def log_in(name):

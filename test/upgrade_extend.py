@@ -4,22 +4,13 @@
 The build of commit 64c03d1 wrote fixed_staves.tar.xz, and fixed_staves.json is what it showed. Its
 correction was raised on staves 1 and 2 (2), and resolved on staff 1 (3).
 """
-import json
-import os
-import tarfile
+from service import call, log_in, old_replies, read_score, serving, use_old_data
 
-from service import call, log_in, read_score, start
-
-HERE = os.path.dirname(__file__)
-
-with tarfile.open(os.path.join(HERE, "fixed_staves.tar.xz")) as archive:
-    archive.extractall("data")
-with open(os.path.join(HERE, "fixed_staves.json")) as file:
-    shown = json.load(file)
+use_old_data("fixed_staves")
+shown = old_replies("fixed_staves")
 score_id, correction_id = shown["score"]["id"], shown["corrections"][0]["id"]
 
-server = start()
-try:
+with serving():
     pia = log_in("pia")
     assert read_score(pia, score_id) == shown
 
@@ -31,10 +22,5 @@ try:
     changed = read_score(pia, score_id)
     assert changed["corrections"] == [extended] and changed["history"][:3] == shown["history"]
 
-    server.kill()
-    server.wait()
-    server = start()
+with serving():
     assert read_score(pia, score_id) == changed
-finally:
-    server.kill()
-    server.wait()

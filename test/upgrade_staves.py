@@ -5,23 +5,14 @@ The build of commit d8096bb wrote one_staff.tar.xz, and one_staff.json is what i
 quartet has a correction that was raised on staff 2 (2) and resolved (3), and then part 1 was agreed
 (4). The sonata has one closed correction and two open ones, which all lost a bar (7).
 """
-import json
-import os
-import tarfile
+from service import call, log_in, old_replies, read_score, serving, use_old_data
 
-from service import call, log_in, read_score, start
-
-HERE = os.path.dirname(__file__)
-
-with tarfile.open(os.path.join(HERE, "one_staff.tar.xz")) as archive:
-    archive.extractall("data")
-with open(os.path.join(HERE, "one_staff.json")) as file:
-    quartet, sonata = json.load(file)
+use_old_data("one_staff")
+quartet, sonata = old_replies("one_staff")
 for correction in quartet["corrections"] + sonata["corrections"]:
     correction["staves"] = [{"staff": correction["staff"], "status": correction["status"]}]
 
-server = start()
-try:
+with serving():
     pia = log_in("pia")
     for shown in [quartet, sonata]:
         assert read_score(pia, shown["score"]["id"]) == shown
@@ -35,10 +26,8 @@ try:
     assert changed["score"]["parts"][0]["agreed"]["revision"] == 4
     assert changed["history"][4]["change"] == {"type": "closed", "correction": closed["id"]}
 
-    # The data now has corrections in both forms.
-    server.kill()
-    server.wait()
-    server = start()
+# The data now has corrections in both forms.
+with serving():
     for shown in [changed, sonata]:
         assert read_score(pia, shown["score"]["id"]) == shown
 
@@ -49,6 +38,3 @@ try:
     assert refusal["error"] == "stale"
     assert call(pia, "POST", extend, {"revision": 7, "staves": [4]}) == dict(
         old, revision=9, status="open", staves=old["staves"] + [{"staff": 4, "status": "open"}])
-finally:
-    server.kill()
-    server.wait()

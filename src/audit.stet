@@ -4,7 +4,7 @@
 import ./correction { Correction, Progress, Status }
 import ./history { Change, Event, Stamp }
 import ./people { Role }
-import ./score { Score }
+import ./score { Score, StaffNumber }
 import ./state { State }
 
 // Whether the event says just what happened to this score's bars, which may be nothing.
@@ -98,11 +98,12 @@ pub fn tells_of_sign_off(was: Score?, now: Score, event: Event) -> Bool {
   }
 }
 
-// The staves of the event's correction that it's on.
-fn staves_touched(state: State, id: Str, change: Change) -> List<Progress> {
+// The staves that `Change.is_on` is true of, as a list.
+fn staves_touched(state: State, id: Str, change: Change) -> List<StaffNumber> {
+  if change.listed_staves() is some(staves) { return copy staves }
   correction_id = change.correction() else return []
   correction = state.corrections.get((id, correction_id)) else return []
-  correction.staves.filter(on => change.is_on(on.staff))
+  correction.staves.map(on => on.staff)
 }
 
 // Whether the parts that the event doesn't touch kept their agreement, and weren't outdated.
@@ -110,7 +111,7 @@ pub fn spares_other_parts(after: State, id: Str, was: Score, now: Score, event: 
   if event.change is :bars_inserted(_) | :bars_deleted(_) { return true }
   touched = staves_touched(after, id, event.change)
   now.renumbered_in == was.renumbered_in and every at, earlier in was.parts {
-    touched.any(on => earlier.staves.has(on.staff))
+    touched.any(staff => earlier.staves.has(staff))
       or (now.parts.get(at) is some(part)
         and part.changed_in == earlier.changed_in
         and (earlier.agreement is none or part.agreement == earlier.agreement))

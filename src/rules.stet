@@ -3,7 +3,7 @@
 // Each rule is both checked and proved. `tx.keeps_rule` checks it as the server runs, and nothing
 // is saved if it's broken. `proved require` has the prover show that no route can break it. That
 // line never runs, so it can't make the call itself, and is given the call's result by a `kept_`
-// name.
+// name. Each subject's function is inline, so that the proofs read them all as one body.
 part of state
 
 pub State is saved_state.Stored {
@@ -42,14 +42,14 @@ pub State is saved_state.Stored {
   }
 }
 
-fn check_people(before: State, after: State, edit tx: Tx) {
+inline fn check_people(before: State, after: State, edit tx: Tx) {
   roles_stay = after.people.all_old_rows(before.people, _ => false)
   kept_roles_stay = tx.keeps_rule("a person's role never changes", roles_stay)
   proved require kept_roles_stay
 }
 
 // Each change to a score has just one event, so the later rules can start from the event.
-fn check_history(before: State, after: State, edit tx: Tx) {
+inline fn check_history(before: State, after: State, edit tx: Tx) {
   history_stays = after.history.all_old_rows(before.history, _ => false)
   kept_history_stays = tx.keeps_rule("history is never rewritten", history_stays)
   proved require kept_history_stays
@@ -92,7 +92,7 @@ fn is_recorded(before: State, after: State, id: Str, author: Str) -> Bool {
     and after.history.get(key)?.by == author
 }
 
-fn check_outlines(before: State, after: State, role: Role?, edit tx: Tx) {
+inline fn check_outlines(before: State, after: State, role: Role?, edit tx: Tx) {
   editors_create =
     after.scores.all_changes(before.scores, (_, was, _) => was is not none or role == :editor)
   kept_editors_create = tx.keeps_rule("only an editor creates a score", editors_create)
@@ -124,7 +124,7 @@ fn check_outlines(before: State, after: State, role: Role?, edit tx: Tx) {
   proved require kept_outlines_stay
 }
 
-fn check_corrections(before: State, after: State, role: Role?, edit tx: Tx) {
+inline fn check_corrections(before: State, after: State, role: Role?, edit tx: Tx) {
   findings_stay = after.corrections.all_changes(before.corrections, (_, earlier, later) => {
     was = earlier else return true
     now = later else return false
@@ -212,7 +212,7 @@ fn check_corrections(before: State, after: State, role: Role?, edit tx: Tx) {
   proved require kept_corrections_are_told
 }
 
-fn check_bars(before: State, after: State, role: Role?, edit tx: Tx) {
+inline fn check_bars(before: State, after: State, role: Role?, edit tx: Tx) {
   engravers_edit_bars = after.bars.all_changes(
     before.bars,
     (_, was, now) => was is none or (now is not none and role == :engraver),
@@ -231,7 +231,7 @@ fn check_bars(before: State, after: State, role: Role?, edit tx: Tx) {
 }
 
 // Agreeing parts, and releasing a score.
-fn check_sign_off(before: State, after: State, role: Role?, edit tx: Tx) {
+inline fn check_sign_off(before: State, after: State, role: Role?, edit tx: Tx) {
   proofreaders_agree = role == :proofreader
     or after.scores.all_changes(before.scores, (_, was, new_score) => {
       now = new_score else return true
@@ -296,7 +296,7 @@ fn check_sign_off(before: State, after: State, role: Role?, edit tx: Tx) {
 }
 
 // Outdated requests, and the revisions by which they're told from current ones.
-fn check_revisions(before: State, after: State, edit tx: Tx) {
+inline fn check_revisions(before: State, after: State, edit tx: Tx) {
   renumbering_is_noted = after.bars.all_changes(before.bars, (id, _, _) => {
     after.scores.get(id) is some(score) and score.renumbered_in == score.revision
   })
@@ -328,7 +328,7 @@ fn check_revisions(before: State, after: State, edit tx: Tx) {
 }
 
 // Which parts a change outdates, and takes the agreement from.
-fn check_cancellations(before: State, after: State, edit tx: Tx) {
+inline fn check_cancellations(before: State, after: State, edit tx: Tx) {
   changes_cancel = after.bars.all_changes(before.bars, (id, _, _) => {
     after.scores.get(id) is some(score) and score.parts.all(part => is_touched(score, part))
   })

@@ -6,6 +6,7 @@ import server/verbs { Verbs }
 import ./access
 import ./audit
 import ./correction { Remark }
+import ./facts
 import ./history { Extension, Revision }
 import ./score { StaffList, StaffNumber }
 import ./state { database, State }
@@ -62,33 +63,12 @@ fn extend_correction(edit state: State, tx: Tx, id: Str, correction_id: Str, mor
   spec was = correction
   score.touch_staves(staves)
   correction.extend(staves, score.revision)
-
-  // For the rules' proofs: the added staves are the event's, and their parts are touched.
-  prove every at in 1..staves.size { staves[at - 1] < staves[at] }
-  prove correction.staves.size > 1
-  prove every on in correction.staves {
-    if staves.has(on.staff) {
-      was.progress_on(on.staff) is none and on.status is :open and on.changed_in == score.revision
-    } else {
-      was.staves.has(on) and was.progress_on(on.staff) == on
-    }
-  }
-
-  prove every on in correction.staves {
-    every part in score.parts {
-      if staves.has(on.staff) and part.staves.has(on.staff) {
-        part.agreement is none and part.changed_in == score.revision
-      }
-    }
-  }
-
-  prove every at, part in score.parts {
-    part.staves == earlier.parts[at].staves
-      and (part.changed_in == score.revision or part.changed_in == earlier.parts[at].changed_in)
-      and (part.agreement is none or part.agreement == earlier.parts[at].agreement)
-  }
-
   extension = Extension { correction: correction_id, staves, note: more.note }
+
+  // For the rules' proofs.
+  prove facts.are_all_on(extension.staves, :extended(extension), correction, earlier, score)
+  prove facts.has_gained(was, correction, extension.staves, score.revision)
+  prove facts.spares_agreed_parts(was, correction, score)
   state.corrections.put((id, correction_id), correction)
   state.record(tx, id, score, :extended(extension), more.revision)
 }

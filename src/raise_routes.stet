@@ -7,7 +7,8 @@ import ./access
 import ./audit
 import ./bars { BarNumber }
 import ./correction { Correction, Finding, Remark }
-import ./history { Change, Raising, Revision, Stamp }
+import ./facts
+import ./history { Raising, Revision, Stamp }
 import ./score { StaffList, StaffNumber }
 import ./spans { Span }
 import ./state { database, State }
@@ -95,18 +96,6 @@ fn raise(edit state: State, tx: Tx, id: Str, correction_id: Str, new: NewCorrect
   }
 
   correction = Correction(finding, staves)
-
-  // For the rules' proofs: the correction, the event and the touched parts have the same staves.
-  prove every staff in staves {
-    any on in correction.staves { on.staff == staff }
-  }
-
-  prove every on in correction.staves {
-    every part in score.parts {
-      if part.staves.has(on.staff) { part.agreement is none and part.changed_in == score.revision }
-    }
-  }
-
   raising = Raising {
     correction: correction_id,
     staff: correction.lowest_staff(),
@@ -114,12 +103,8 @@ fn raise(edit state: State, tx: Tx, id: Str, correction_id: Str, new: NewCorrect
     bars: span,
   }
 
-  prove every on in correction.staves { Change.raised(raising).is_on(on.staff) }
-  prove every at, part in score.parts {
-    part.staves == earlier.parts[at].staves
-      and (part.changed_in == score.revision or part.changed_in == earlier.parts[at].changed_in)
-  }
-
+  // For the rules' proofs.
+  prove facts.are_all_on(staves, :raised(raising), correction, earlier, score)
   state.corrections.insert((id, correction_id), correction)
   state.record(tx, id, score, :raised(raising), new.revision)
 }

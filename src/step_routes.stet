@@ -6,6 +6,7 @@ import server/verbs { Verbs }
 import ./access
 import ./audit
 import ./correction { Correction, Remark, Step }
+import ./facts
 import ./history { Change, Handling, Revision }
 import ./score { StaffList }
 import ./state { database, State }
@@ -95,6 +96,7 @@ fn step_correction(
   score.check_seen(taken.revision, correction.changed_in(taken.staves))
   state.check_no_bars_lost(id, correction, taken.revision)
   staves = correction.staves_for(step, taken.staves)
+  spec earlier = score
   score.touch_staves(staves)
   correction.take_step(step, staves, score.revision)
   handling = Handling {
@@ -109,12 +111,8 @@ fn step_correction(
     :reopen => :reopened(handling)
   }
 
-  // For the rules' proofs: the event is on just the staves that took the step.
-  prove every staff in staves {
-    any on in correction.staves { on.staff == staff }
-  }
-
-  prove every on in correction.staves { change.is_on(on.staff) == staves.has(on.staff) }
+  // For the rules' proofs.
+  prove facts.are_all_on(staves, change, correction, earlier, score)
   state.corrections.put((id, correction_id), correction)
   state.record(tx, id, score, change, taken.revision)
 }
